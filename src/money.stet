@@ -1,0 +1,27 @@
+// Exact amounts of money, and how they're read and shown.
+
+pub type Money = Decimal(2)
+
+// What a payer reported or a filer declared.
+pub type Amount = Money where it >= 0
+
+// Reads an amount such as 1200 or 1200.50. An exponent is refused, since 1.23457E+11 is what a
+// spreadsheet leaves after it has dropped digits.
+pub fn parse(text: Str) -> Amount? {
+  if not text.bytes.all(byte => byte.is_digit() or byte == '.') { return none }
+  Amount.of(try Money.read(text))
+}
+
+pub fn show(amount: Money) -> Text { amount.text().with_commas() }
+
+test "an amount is read to the cent" {
+  expect parse("1200") == 1200.00 and parse("0.5") == 0.50 and parse("0") == 0.00
+  expect parse("92233720368547758.07")?.units == Int.max_value()
+}
+
+test "an amount is never rounded or guessed at" {
+  text = each("", ".", "-1", "+1", "1.005", "1,200", "1.2.3", "1e3", "$5", "92233720368547758.08")
+  expect parse(text) is none
+}
+
+expect show(1234567.5) == "1,234,567.50"

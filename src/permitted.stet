@@ -1,0 +1,19 @@
+// The audit office's table of the lines on which each category of report may appear.
+
+pub type Table { lines: Map<Text, List<Text>> }
+
+pub fn Table.new() -> Table { Table { lines: Map() } }
+
+pub fn Table.permit(edit self, category: Str, line: Str) {
+  @lines.get_or_insert(category, []).push_unique(line)
+}
+
+// The lines are in the office's order. There are none for a category that isn't in the table.
+pub fn Table.lines_for(self, category: Str) -> [Text] { @lines.get(category) else [] }
+
+test "a category has each of its lines once" {
+  var office = Table()
+  for line in ["business", "other", "business"] { office.permit("fees", line) }
+  expect office.lines_for("fees") == ["business", "other"]
+  expect office.lines_for("rent").is_empty()
+}

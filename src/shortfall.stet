@@ -1,0 +1,76 @@
+// The evidence for a shortfall: a group of reports that exceed every line available to them.
+import ./money { Amount, Money }
+import ./permitted { Table }
+import ./placement { Filing, Share, cents_absorbed, cents_placed, is_permitted }
+
+part proofs/shortfall
+
+// `reports` are indexes into the filing's reports. `reported` and `declared` are the totals of the
+// reports and the lines.
+pub data Group { reports: List<Size>, lines: List<Text>, reported: Amount, declared: Amount }
+
+pub fn Group.excess(self) -> Money { @reported - @declared }
+
+// The group counts no report twice, leaves out no line that its reports may use, and has the right
+// totals.
+pub spec fn is_accurate(office: Table, filing: Filing, group: Group) -> Bool {
+  is_rising(group.reports)
+    and (every report in group.reports {
+      report < filing.reports.size
+        and every line in office.lines_for(filing.reports[report].category) {
+          group.lines.has(line)
+        }
+    })
+    and group.reported.units == group.reports.sum(report => cents_reported(filing, report))
+    and group.declared.units == group.lines.sum(line => filing.declared_on(line).units)
+}
+
+pub spec fn is_rising(numbers: [Size]) -> Bool {
+  every j in 0..numbers.size {
+    every i in 0..j { numbers[i] < numbers[j] }
+  }
+}
+
+pub spec fn cents_reported(filing: Filing, report: Int) -> Int {
+  if filing.reports.get(report) is some(income) { income.amount.units } else { 0 }
+}
+
+// Returns the group of these reports, which have to be in rising order.
+pub fn group_of(office: Table, filing: Filing, reports: [Size]) -> Group {
+  require every i in 1..reports.size { reports[i - 1] < reports[i] }
+  claim result.reports == reports and is_accurate(office, filing, result)
+
+  var available = Set<Text>()
+  for at, report in reports {
+    invariant every done in reports[..at] {
+      done < filing.reports.size
+        and every line in office.lines_for(filing.reports[done].category) { available.has(line) }
+    }
+
+    available.extend(office.lines_for(filing.reports[report].category))
+  }
+
+  lines = available.keys()
+
+  Group {
+    reports,
+    lines,
+    reported: reports.sum(report => filing.reports[report].amount),
+    declared: lines.sum(line => filing.declared_on(line)),
+  }
+}
+
+// However the money is placed, the group's excess stays uncovered, in the group's own reports.
+pub proof fn excess_is_unavoidable(office: Table, filing: Filing, group: Group, shares: [Share]) {
+  require is_accurate(office, filing, group), is_permitted(office, filing, shares)
+  claim group.reports.sum(report => cents_placed(shares, report)) <= group.declared.units
+
+  placed_by_share(shares, group.reports)
+  absorbed_by_share(shares, group.lines)
+  sum_le(
+    shares,
+    share => if group.reports.has(share.report) { share.amount.units } else { 0 },
+    share => if group.lines.has(share.line) { share.amount.units } else { 0 },
+  )
+  sum_le(group.lines, line => cents_absorbed(shares, line), line => filing.declared_on(line).units)
+}

@@ -35,6 +35,15 @@ pub spec fn cents_reported(filing: Filing, report: Int) -> Int {
   if filing.reports.get(report) is some(income) { income.amount.units } else { 0 }
 }
 
+// All that the shares leave of the filing's reports.
+pub spec fn cents_uncovered(filing: Filing, shares: [Share]) -> Int {
+  range_list(0, filing.reports.size).sum(report => cents_left(filing, shares, report))
+}
+
+pub spec fn cents_left(filing: Filing, shares: [Share], report: Int) -> Int {
+  cents_reported(filing, report) - cents_placed(shares, report)
+}
+
 // Returns the group of these reports, which have to be in rising order.
 pub fn group_of(office: Table, filing: Filing, reports: [Size]) -> Group {
   require every i in 1..reports.size { reports[i - 1] < reports[i] }
@@ -64,7 +73,9 @@ pub fn group_of(office: Table, filing: Filing, reports: [Size]) -> Group {
 pub proof fn excess_is_unavoidable(office: Table, filing: Filing, group: Group, shares: [Share]) {
   require is_accurate(office, filing, group), is_permitted(office, filing, shares)
   claim group.reports.sum(report => cents_placed(shares, report)) <= group.declared.units
+  claim group.reported.units - group.declared.units <= cents_uncovered(filing, shares)
 
+  part_of_uncovered(filing, shares, group.reports, filing.reports.size)
   placed_by_share(shares, group.reports)
   absorbed_by_share(shares, group.lines)
   sum_le(

@@ -1,0 +1,97 @@
+// Reads the office's CSV files. Columns are found by name, and others are ignored.
+import csv
+import unicode
+import ./money { Amount }
+import ./permitted { Table }
+import ./refusal { InputFile, Refusal }
+
+// What each return declares on each of its lines.
+pub type Returns = Map<Text, Map<Text, Amount>>
+
+// A payer's report, as it was filed.
+pub data Report { row: Int, id: Text, return_id: Text, payer: Text, category: Text, amount: Amount }
+
+pub fn read_table(text: Str) -> Table {
+  var office = Table(), sheet = Sheet(:permitted, text, ["category", "line"])
+  while sheet.next() { office.permit(sheet.name("category"), sheet.name("line")) }
+  office
+}
+
+pub fn read_returns(text: Str) -> Returns {
+  var returns: Returns = Map(), sheet = Sheet(:returns, text, ["return", "line", "amount"])
+  while sheet.next() {
+    id = sheet.name("return")
+    line = sheet.name("line")
+    edit declared = returns.get_or_insert(id, Map())
+    if declared.has(line) {
+      fail sheet.refusal("return {id} already has the line {line}")
+    }
+
+    declared[line] = sheet.amount()
+  }
+
+  returns
+}
+
+pub fn read_reports(text: Str) -> List<Report> {
+  var reports = List<Report>(), ids = Set<Text>()
+  var sheet = Sheet(:reports, text, ["report", "return", "payer", "category", "amount"])
+  while sheet.next() {
+    id = sheet.name("report")
+    if ids.has(id) { fail sheet.refusal("there's already a report {id}") }
+    ids.add(id)
+    reports.push(Report {
+      row: sheet.reader.line,
+      id,
+      return_id: sheet.name("return"),
+      payer: sheet.name("payer"),
+      category: sheet.name("category"),
+      amount: sheet.amount(),
+    })
+  }
+
+  reports
+}
+
+// One file, at its current row.
+type Sheet { file: InputFile, reader: csv.Reader }
+
+fn Sheet.new(file: InputFile, text: Str, columns: [Str]) -> Sheet {
+  var reader = csv.named_reader(text, ',') catch e { fail malformed(file, e) }
+  reader.rename_columns(name => unicode.trim(name).lower_ascii()) catch e {
+    fail malformed(file, e)
+  }
+
+  if columns.first_where(column => not reader.names.has(column)) is some(missing) {
+    fail Refusal { file, row: reader.line, message: "the header has no column called {missing}" }
+  }
+
+  Sheet { file, reader }
+}
+
+fn Sheet.next(edit self) -> Bool {
+  @reader.next() catch e { fail malformed(@file, e) }
+}
+
+fn Sheet.cell(self, column: Str) -> Str {
+  unicode.trim(@reader.get(column) else panic("Sheet.new was given every column that's read"))
+}
+
+fn Sheet.name(self, column: Str) -> Str {
+  name = @cell(column)
+  if name.is_empty() { fail @refusal("the {column} is blank") }
+  name
+}
+
+fn Sheet.amount(self) -> Amount {
+  text = @name("amount")
+  money.parse(text) else fail @refusal("{text} isn't an amount, such as 0, 1200 or 1200.50")
+}
+
+fn Sheet.refusal(self, message: Str) -> Refusal {
+  Refusal { file: @file, row: @reader.line, message }
+}
+
+fn malformed(file: InputFile, error: csv.ParseError) -> Refusal {
+  Refusal { file, row: error.line, message: "{error.kind.message()}" }
+}

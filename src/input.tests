@@ -1,0 +1,52 @@
+const report_header = "report,return,payer,category,amount\n"
+
+test "a spreadsheet's export is read, whatever the order of its columns" {
+  returns = read_returns("\u{feff}Amount, Line ,note,Return\r\n 12.5,\"tips, cash\",x,ann\r\n\r\n")
+  expect returns.keys() == ["ann"] and returns["ann"].get("tips, cash") == 12.50
+}
+
+test "a table has a row for each permitted line" {
+  office = read_table("category,line\nfees,business\nrent,rents\nfees,other\n")
+  expect office.lines_for("fees") == ["business", "other"]
+}
+
+test "a report remembers its row" {
+  expect read_reports(report_header + "\nA,ann,Acme,fees,5\n")
+    == [Report { row: 3, id: "A", return_id: "ann", payer: "Acme", category: "fees", amount: 5 }]
+}
+
+test "a file needs its header, even if it has no rows" {
+  expect read_table(each("", "line\n", "fees,line\n")) fails Refusal {
+    file: :permitted,
+    row: 1,
+    message: "the header has no column called category",
+  }
+}
+
+test "a line or a report can't be given twice" {
+  expect read_returns("return,line,amount\nann,wages,1\nbo,wages,1\nann,wages,1\n") fails Refusal {
+    file: :returns,
+    row: 4,
+    message: "return ann already has the line wages",
+  }
+
+  expect read_reports(report_header + "A,ann,Acme,fees,5\nA,bo,Acme,fees,5\n") fails Refusal {
+    file: :reports,
+    row: 3,
+    message: "there's already a report A",
+  }
+}
+
+test "a bad row is refused" {
+  (row, message) = each(
+    ("A, ,Acme,fees,5", "the return is blank"),
+    ("A,ann,Acme,fees,", "the amount is blank"),
+    ("A,ann,Acme,fees,-5", "-5 isn't an amount, such as 0, 1200 or 1200.50"),
+    ("A,ann,\"Acme,fees,5", "a quote isn't closed"),
+  )
+  expect read_reports(report_header + row) fails Refusal { file: :reports, row: 2, message }
+}
+
+test "a thousands separator isn't taken for the end of an amount" {
+  expect read_returns("return,line,amount\nann,wages,1,200\n") fails Refusal { row: 2, .. }
+}

@@ -11,6 +11,10 @@ pub type Returns = Map<Text, Map<Text, Amount>>
 // A payer's report, as it was filed.
 pub data Report { row: Int, id: Text, return_id: Text, payer: Text, category: Text, amount: Amount }
 
+pub fn Report.refusal(self, message: Str) -> Refusal {
+  Refusal { file: :reports, row: @row, message }
+}
+
 pub fn read_table(text: Str) -> Table {
   var office = Table(), sheet = Sheet(:permitted, text, ["category", "line"])
   while sheet.next() { office.permit(sheet.name("category"), sheet.name("line")) }

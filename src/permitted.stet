@@ -1,12 +1,15 @@
 // The audit office's table of the lines on which each category of report may appear.
 
-pub type Table { lines: Map<Text, List<Text>> }
+pub type Table { lines: Map<Text, List<Text>>, all_lines: Set<Text> }
 
-pub fn Table.new() -> Table { Table { lines: Map() } }
+pub fn Table.new() -> Table { Table { lines: Map(), all_lines: Set() } }
 
 pub fn Table.permit(edit self, category: Str, line: Str) {
   @lines.get_or_insert(category, []).push_unique(line)
+  @all_lines.add(line)
 }
+
+pub fn Table.has_line(self, line: Str) -> Bool { @all_lines.has(line) }
 
 // The lines are in the office's order. There are none for a category that isn't in the table.
 pub fn Table.lines_for(self, category: Str) -> [Text] { @lines.get(category) else [] }

@@ -1,0 +1,52 @@
+import ./samples { sample_table }
+
+fn audit_of(returns: Str, reports: Str) -> Audit {
+  audit(Batch {
+    office: sample_table(),
+    returns: input.read_returns("return,line,amount\n{returns}"),
+    reports: input.read_reports("report,return,payer,category,amount\n{reports}"),
+  })
+}
+
+test "one filer's room is no use to another" {
+  outcome = audit_of("ann,business,500\nbo,business,60", "A,bo,Acme,fees,70\nB,ann,Acme,fees,1")
+  expect outcome.totals == Totals { effective: 71, placed: 61, uncovered: 10 }
+  expect outcome.returns.map(finding => finding.is_flagged()) == [false, true]
+  expect outcome.returns[1].shortfalls == [
+    Shortfall {
+      reports: ["A"],
+      lines: ["business", "other"],
+      effective: 70,
+      declared: 60,
+      excess: 10,
+    },
+  ]
+}
+
+test "a report is spread over its lines, and a line that isn't in the table is marked" {
+  finding = audit_of("ann,business,60\nann,other,50\nann,Other,9", "A,ann,Acme,fees,70").returns[0]
+  expect finding.reports[0].placed
+    == [Portion { line: "business", amount: 60 }, Portion { line: "other", amount: 10 }]
+  expect finding.lines[1..] == [
+    FilledLine { line: "other", declared: 50, absorbed: 10, unused: 40, is_in_table: true },
+    FilledLine { line: "Other", declared: 9, absorbed: 0, unused: 9, is_in_table: false },
+  ]
+}
+
+test "a return with no reports is covered" {
+  outcome = audit_of("ann,wages,5", "")
+  expect outcome.returns.size == 1 and outcome.flagged_count() == 0
+}
+
+test "a gap in the office's files is refused, and not flagged" {
+  (row, message) = each(
+    ("B,an,Acme,fees,1", "there's no return an"),
+    ("B,ann,Acme,fee,1", "the table permits no line for the category fee"),
+    ("B,ann,Acme,fees,92233720368547758.07", "the reports add up to more than can be counted"),
+  )
+  expect audit_of("ann,wages,5", "A,ann,Acme,fees,0.01\n{row}") fails Refusal {
+    file: :reports,
+    row: 3,
+    message,
+  }
+}

@@ -1,0 +1,48 @@
+// What an audit tells the office, by the names in the office's own files.
+import ./money { Amount }
+
+pub data Audit { totals: Totals, returns: List<Finding> }
+
+pub data Totals { effective: Amount, placed: Amount, uncovered: Amount }
+
+// The outcome for one return. It's flagged if it has any shortfalls.
+pub data Finding {
+  id: Text,
+  totals: Totals,
+  reports: List<PlacedReport>,
+  lines: List<FilledLine>,
+  shortfalls: List<Shortfall>,
+}
+
+pub data PlacedReport {
+  id: Text,
+  payer: Text,
+  category: Text,
+  effective: Amount,
+  placed: List<Portion>,
+  uncovered: Amount,
+}
+
+pub data Portion { line: Text, amount: Amount }
+
+// A line that isn't in the table can absorb nothing, which may mean that it was misspelled.
+pub data FilledLine {
+  line: Text,
+  declared: Amount,
+  absorbed: Amount,
+  unused: Amount,
+  is_in_table: Bool,
+}
+
+// Reports that together exceed every line available to them.
+pub data Shortfall {
+  reports: List<Text>,
+  lines: List<Text>,
+  effective: Amount,
+  declared: Amount,
+  excess: Amount,
+}
+
+pub fn Finding.is_flagged(self) -> Bool { not @shortfalls.is_empty() }
+
+pub fn Audit.flagged_count(self) -> Int { @returns.count(finding => finding.is_flagged()) }

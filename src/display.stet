@@ -1,0 +1,74 @@
+// Writes an audit for a person to read.
+import printf
+import unicode { Align }
+import ./findings { Audit, FilledLine, Finding, PlacedReport, Shortfall, Totals }
+import ./money { show }
+
+// Each return's text ends with a blank line.
+pub fn finding_text(finding: Finding) -> Text {
+  verdict = if finding.is_flagged() { "SHORTFALL" } else { "covered" }
+  heading = sentence("Return {finding.id}: {verdict} ({totals_text(finding.totals)})")
+
+  var sections = finding.shortfalls.map(shortfall => shortfall_text(shortfall))
+  if not finding.reports.is_empty() { sections.push(reports_table(finding.reports)) }
+  sections.push(lines_table(finding.lines))
+
+  heading + sections.map(section => indented(section) + "\n").join("")
+}
+
+pub fn summary_text(audit: Audit) -> Text {
+  returns = audit.returns.size.with_noun("return", "returns")
+  sentence("{returns}, {audit.flagged_count().with_commas()} flagged ({totals_text(audit.totals)})")
+}
+
+fn totals_text(totals: Totals) -> Text {
+  "effective {show(totals.effective)}, placed {show(totals.placed)}, uncovered {show(totals.uncovered)}"
+}
+
+fn shortfall_text(shortfall: Shortfall) -> Text {
+  reports = shortfall.reports.join(", ")
+  lines = shortfall.lines.join(", ")
+  rows: List<List<Text>> = [
+    ["Reported", show(shortfall.effective), "in {reports}"],
+    ["Declared", show(shortfall.declared), "on every line available: {lines}"],
+    ["Shortfall", show(shortfall.excess), "which no permitted placement removes"],
+  ]
+
+  unicode.format_table(rows, [:left, :right])
+}
+
+// A report takes a row for each line that it's placed on, and one for what's uncovered.
+fn reports_table(reports: [PlacedReport]) -> Text {
+  var rows: List<List<Text>> = [["Report", "Payer", "Category", "Effective", "Placed on", "Amount"]]
+  for report in reports {
+    var portions: List<List<Text>> =
+      report.placed.map(portion => [portion.line, show(portion.amount)])
+    if report.uncovered > 0 { portions.push(["(uncovered)", show(report.uncovered)]) }
+
+    var row: List<Text> = [report.id, report.payer, report.category, show(report.effective)]
+    if portions.is_empty() { rows.push(row) }
+    for portion in portions {
+      rows.push(row + portion)
+      row = ["", "", "", ""]
+    }
+  }
+
+  unicode.format_table(rows, [:left, :left, :left, :right, :left, :right])
+}
+
+fn lines_table(lines: [FilledLine]) -> Text {
+  var rows: List<List<Text>> = [["Line", "Declared", "Absorbed", "Unused"]]
+  for line in lines {
+    var row: List<Text> = [line.line, show(line.declared), show(line.absorbed), show(line.unused)]
+    if not line.is_in_table { row.push("(not in the table)") }
+    rows.push(row)
+  }
+
+  unicode.format_table(rows, [:left, :right, :right, :right])
+}
+
+// Names come from the files, so one must not be able to forge a heading or control the terminal.
+// `format_table` does the same for its cells.
+fn sentence(text: Str) -> Text { printf.replace_control_chars(text) + "\n" }
+
+fn indented(text: Str) -> Text { text.lines().map(line => "  {line}\n").join("") }

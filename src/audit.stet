@@ -1,23 +1,27 @@
 // Audits every return in a batch.
-import ./findings { Audit, FilledLine, Finding, PlacedReport, Portion, Shortfall, Totals }
+import ./corrections
+import ./findings {
+  Audit, FilledLine, Finding, PlacedReport, Portion, ReplacedReport, Shortfall, Totals,
+}
 import ./fit { best_fit }
-import ./input { Report, Returns }
+import ./input { Report, Reports, Returns }
 import ./money { Amount, Money }
 import ./permitted { Table }
 import ./placement { Filing, Income, Placement }
 import ./refusal { Refusal }
 
 // All that the office supplies.
-pub data Batch { office: Table, returns: Returns, reports: List<Report> }
+pub data Batch { office: Table, returns: Returns, reports: Reports }
+
+// All that concerns one return.
+data CaseFile {
+  declared: Map<Text, Amount>,
+  replaced: List<ReplacedReport> = [],
+  reports: List<Report> = [],
+}
 
 pub fn audit(batch: Batch) -> Audit {
-  check_reports(batch, batch.reports)
-
-  reports_by_return = batch.reports.group_by(report => report.return_id)
-  returns = batch.returns.map((id, declared) => {
-    audit_return(batch.office, id, declared, reports_by_return.get(id) else [])
-  })
-
+  returns = case_files(batch).map((id, case) => audit_return(batch.office, id, case))
   totals = Totals {
     effective: returns.sum(finding => finding.totals.effective),
     placed: returns.sum(finding => finding.totals.placed),
@@ -27,28 +31,45 @@ pub fn audit(batch: Batch) -> Audit {
   Audit { totals, returns }
 }
 
-// A gap in the office's own files must not look like a filer's shortfall. Every later sum is at
-// most the total that's checked here.
-fn check_reports(batch: Batch, reports: [Report]) {
-  var total: Money = 0
-  for report in reports {
-    if not batch.returns.has(report.return_id) {
-      fail report.refusal("there's no return {report.return_id}")
-    }
+// Sorts the reports by return. A gap in the office's own files is refused here, so that it can't
+// look like a filer's shortfall.
+fn case_files(batch: Batch) -> Map<Text, CaseFile> {
+  var cases = Map<Text, CaseFile>()
+  for id, declared in batch.returns { cases[id] = CaseFile { declared } }
 
+  var total: Money = 0  // No later sum is larger than this one.
+  for _, report in corrections.standing(batch.reports) {
+    edit case =
+      cases.get(report.return_id) else fail report.refusal("there's no return {report.return_id}")
     if batch.office.lines_for(report.category).is_empty() {
       fail report.refusal("the table permits no line for the category {report.category}")
     }
 
     total = total.checked_add(report.amount)
       else fail report.refusal("the reports add up to more than can be counted")
+    case.reports.push(report)
   }
+
+  for id, report in batch.reports {
+    original = batch.reports[report.corrects else continue]
+    edit case = cases.get(original.return_id) else continue  // That may be what was corrected.
+    case.replaced.push(ReplacedReport {
+      id: original.id,
+      amount: original.amount,
+      corrected_by: id,
+    })
+  }
+
+  cases
 }
 
-fn audit_return(office: Table, id: Str, declared: Map<Text, Amount>, reports: [Report]) -> Finding {
+fn audit_return(office: Table, id: Str, case: CaseFile) -> Finding {
   filing = Filing {
-    reports: reports.map(report => Income { category: report.category, amount: report.amount }),
-    declared,
+    reports: case.reports.map(report => Income {
+      category: report.category,
+      amount: report.amount,
+    }),
+    declared: case.declared,
   }
 
   best = best_fit(office, filing)
@@ -58,7 +79,7 @@ fn audit_return(office: Table, id: Str, declared: Map<Text, Amount>, reports: [R
     uncovered: best.uncovered,
   }
 
-  lines = declared.map((line, amount) => {
+  lines = case.declared.map((line, amount) => {
     unused = best.placement.unused_on(line)
     FilledLine {
       line,
@@ -70,14 +91,21 @@ fn audit_return(office: Table, id: Str, declared: Map<Text, Amount>, reports: [R
   })
 
   shortfalls = best.shortfalls.map(group => Shortfall {
-    reports: group.reports.map(at => reports[at].id),
+    reports: group.reports.map(at => case.reports[at].id),
     lines: group.lines,
     effective: group.reported,
     declared: group.declared,
     excess: group.excess(),
   })
 
-  Finding { id, totals, reports: placed_reports(reports, best.placement), lines, shortfalls }
+  Finding {
+    id,
+    totals,
+    replaced: case.replaced,
+    reports: placed_reports(case.reports, best.placement),
+    lines,
+    shortfalls,
+  }
 }
 
 fn placed_reports(reports: [Report], placement: Placement) -> List<PlacedReport> {

@@ -4,12 +4,12 @@ fn audit_of(returns: Str, reports: Str) -> Audit {
   audit(Batch {
     office: sample_table(),
     returns: input.read_returns("return,line,amount\n{returns}"),
-    reports: input.read_reports("report,return,payer,category,amount\n{reports}"),
+    reports: input.read_reports("report,return,payer,category,amount,corrects\n{reports}"),
   })
 }
 
 test "one filer's room is no use to another" {
-  outcome = audit_of("ann,business,500\nbo,business,60", "A,bo,Acme,fees,70\nB,ann,Acme,fees,1")
+  outcome = audit_of("ann,business,500\nbo,business,60", "A,bo,Acme,fees,70,\nB,ann,Acme,fees,1,")
   expect outcome.totals == Totals { effective: 71, placed: 61, uncovered: 10 }
   expect outcome.returns.map(finding => finding.is_flagged()) == [false, true]
   expect outcome.returns[1].shortfalls == [
@@ -24,7 +24,7 @@ test "one filer's room is no use to another" {
 }
 
 test "a report is spread over its lines, and a line that isn't in the table is marked" {
-  finding = audit_of("ann,business,60\nann,other,50\nann,Other,9", "A,ann,Acme,fees,70").returns[0]
+  finding = audit_of("ann,business,60\nann,other,50\nann,Other,9", "A,ann,Acme,fees,70,").returns[0]
   expect finding.reports[0].placed
     == [Portion { line: "business", amount: 60 }, Portion { line: "other", amount: 10 }]
   expect finding.lines[1..] == [
@@ -40,13 +40,26 @@ test "a return with no reports is covered" {
 
 test "a gap in the office's files is refused, and not flagged" {
   (row, message) = each(
-    ("B,an,Acme,fees,1", "there's no return an"),
-    ("B,ann,Acme,fee,1", "the table permits no line for the category fee"),
-    ("B,ann,Acme,fees,92233720368547758.07", "the reports add up to more than can be counted"),
+    ("B,an,Acme,fees,1,", "there's no return an"),
+    ("B,ann,Acme,fee,1,", "the table permits no line for the category fee"),
+    ("B,ann,Acme,fees,92233720368547758.07,", "the reports add up to more than can be counted"),
   )
-  expect audit_of("ann,wages,5", "A,ann,Acme,fees,0.01\n{row}") fails Refusal {
+  expect audit_of("ann,wages,5", "A,ann,Acme,fees,0.01,\n{row}") fails Refusal {
     file: :reports,
     row: 3,
     message,
   }
+}
+
+test "a correction replaces the amount, the category and the return" {
+  outcome = audit_of("ann,business,0\nbo,wages,7", "A,ann,Acme,fees,70,\nB,bo,Mill,salary,7,A")
+  expect outcome.totals == Totals { effective: 7, placed: 7, uncovered: 0 }
+  expect outcome.returns[0].reports.is_empty()
+  expect outcome.returns[0].replaced == [ReplacedReport { id: "A", amount: 70, corrected_by: "B" }]
+  expect outcome.returns[1].reports[0].placed == [Portion { line: "wages", amount: 7 }]
+}
+
+test "nothing that was wrong with a replaced report matters" {
+  outcome = audit_of("ann,other,5", "A,an,Acme,fee,92233720368547758.07,\nB,ann,Acme,fees,5,A")
+  expect outcome.totals == Totals { effective: 5, placed: 5, uncovered: 0 }
 }

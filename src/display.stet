@@ -1,7 +1,7 @@
 // Writes an audit for a person to read.
 import printf
 import unicode { Align }
-import ./findings { Audit, FilledLine, Finding, PlacedReport, Shortfall, Totals }
+import ./findings { Audit, FilledLine, Finding, PlacedReport, ReplacedReport, Shortfall, Totals }
 import ./money { show }
 
 // Each return's text ends with a blank line.
@@ -10,6 +10,7 @@ pub fn finding_text(finding: Finding) -> Text {
   heading = sentence("Return {finding.id}: {verdict} ({totals_text(finding.totals)})")
 
   var sections = finding.shortfalls.map(shortfall => shortfall_text(shortfall))
+  if not finding.replaced.is_empty() { sections.push(replaced_table(finding.replaced)) }
   if not finding.reports.is_empty() { sections.push(reports_table(finding.reports)) }
   sections.push(lines_table(finding.lines))
 
@@ -33,6 +34,15 @@ fn shortfall_text(shortfall: Shortfall) -> Text {
     ["Declared", show(shortfall.declared), "on every line available: {lines}"],
     ["Shortfall", show(shortfall.excess), "which no permitted placement removes"],
   ]
+
+  unicode.format_table(rows, [:left, :right])
+}
+
+fn replaced_table(reports: [ReplacedReport]) -> Text {
+  var rows: List<List<Text>> = [["Replaced", "Amount", "Corrected by"]]
+  for report in reports {
+    rows.push([report.id, show(report.amount), report.corrected_by])
+  }
 
   unicode.format_table(rows, [:left, :right])
 }

@@ -9,10 +9,14 @@ pub data Totals { effective: Amount, placed: Amount, uncovered: Amount }
 pub data Finding {
   id: Text,
   totals: Totals,
+  replaced: List<ReplacedReport>,
   reports: List<PlacedReport>,
   lines: List<FilledLine>,
   shortfalls: List<Shortfall>,
 }
+
+// A report that named this return, and no longer counts.
+pub data ReplacedReport { id: Text, amount: Amount, corrected_by: Text }
 
 pub data PlacedReport {
   id: Text,

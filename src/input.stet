@@ -8,8 +8,19 @@ import ./refusal { InputFile, Refusal }
 // What each return declares on each of its lines.
 pub type Returns = Map<Text, Map<Text, Amount>>
 
-// A payer's report, as it was filed.
-pub data Report { row: Int, id: Text, return_id: Text, payer: Text, category: Text, amount: Amount }
+// A payer's report, as it was filed. `corrects` is the id of the report that it replaces.
+pub data Report {
+  row: Int,
+  id: Text,
+  return_id: Text,
+  payer: Text,
+  category: Text,
+  amount: Amount,
+  corrects: Text?,
+}
+
+// Reports by their ids.
+pub type Reports = Map<Text, Report>
 
 pub fn Report.refusal(self, message: Str) -> Refusal {
   Refusal { file: :reports, row: @row, message }
@@ -37,21 +48,23 @@ pub fn read_returns(text: Str) -> Returns {
   returns
 }
 
-pub fn read_reports(text: Str) -> List<Report> {
-  var reports = List<Report>(), ids = Set<Text>()
-  var sheet = Sheet(:reports, text, ["report", "return", "payer", "category", "amount"])
+// The column `corrects` is required, since a misspelled one would make corrections count twice.
+pub fn read_reports(text: Str) -> Reports {
+  var reports: Reports = Map()
+  var sheet = Sheet(:reports, text, ["report", "return", "payer", "category", "amount", "corrects"])
   while sheet.next() {
     id = sheet.name("report")
-    if ids.has(id) { fail sheet.refusal("there's already a report {id}") }
-    ids.add(id)
-    reports.push(Report {
+    if reports.has(id) { fail sheet.refusal("there's already a report {id}") }
+    original = sheet.cell("corrects")
+    reports[id] = Report {
       row: sheet.reader.line,
       id,
       return_id: sheet.name("return"),
       payer: sheet.name("payer"),
       category: sheet.name("category"),
       amount: sheet.amount(),
-    })
+      corrects: if original.is_empty() { none } else { original },
+    }
   }
 
   reports

@@ -1,4 +1,4 @@
-const report_header = "report,return,payer,category,amount\n"
+const report_header = "report,return,payer,category,amount,corrects\n"
 
 test "a spreadsheet's export is read, whatever the order of its columns" {
   returns = read_returns("\u{feff}Amount, Line ,note,Return\r\n 12.5,\"tips, cash\",x,ann\r\n\r\n")
@@ -10,9 +10,19 @@ test "a table has a row for each permitted line" {
   expect office.lines_for("fees") == ["business", "other"]
 }
 
-test "a report remembers its row" {
-  expect read_reports(report_header + "\nA,ann,Acme,fees,5\n")
-    == [Report { row: 3, id: "A", return_id: "ann", payer: "Acme", category: "fees", amount: 5 }]
+test "a report remembers its row, and what it corrects" {
+  reports = read_reports(report_header + "\nA,ann,Acme,fees,5, \nB,ann,Acme,fees,6,A\n")
+  expect reports["A"] == Report {
+    row: 3,
+    id: "A",
+    return_id: "ann",
+    payer: "Acme",
+    category: "fees",
+    amount: 5,
+    corrects: none,
+  }
+
+  expect reports["B"].corrects == "A"
 }
 
 test "a file needs its header, even if it has no rows" {
@@ -30,7 +40,7 @@ test "a line or a report can't be given twice" {
     message: "return ann already has the line wages",
   }
 
-  expect read_reports(report_header + "A,ann,Acme,fees,5\nA,bo,Acme,fees,5\n") fails Refusal {
+  expect read_reports(report_header + "A,ann,Acme,fees,5,\nA,bo,Acme,fees,5,\n") fails Refusal {
     file: :reports,
     row: 3,
     message: "there's already a report A",
@@ -39,10 +49,10 @@ test "a line or a report can't be given twice" {
 
 test "a bad row is refused" {
   (row, message) = each(
-    ("A, ,Acme,fees,5", "the return is blank"),
-    ("A,ann,Acme,fees,", "the amount is blank"),
-    ("A,ann,Acme,fees,-5", "-5 isn't an amount, such as 0, 1200 or 1200.50"),
-    ("A,ann,\"Acme,fees,5", "a quote isn't closed"),
+    ("A, ,Acme,fees,5,", "the return is blank"),
+    ("A,ann,Acme,fees,,", "the amount is blank"),
+    ("A,ann,Acme,fees,-5,", "-5 isn't an amount, such as 0, 1200 or 1200.50"),
+    ("A,ann,\"Acme,fees,5,", "a quote isn't closed"),
   )
   expect read_reports(report_header + row) fails Refusal { file: :reports, row: 2, message }
 }

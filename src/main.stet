@@ -18,7 +18,7 @@ const exit_output_lost: u8 = 3
 data Options {
   permitted: cli.File,  // CSV of permitted lines: category, line
   returns: cli.File,    // CSV of declared income: return, line, amount
-  reports: cli.File,    // CSV of reports: report, return, payer, category, amount
+  reports: cli.File,    // CSV of reports: report, return, payer, category, amount, corrects
 }
 
 Options is cli.Cli

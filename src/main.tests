@@ -12,7 +12,7 @@ fn refused(message: Str) -> CommandResult {
 }
 
 fn write_reports(rows: Str) {
-  write_file("reports.csv", "report,return,payer,category,amount\n{rows}")
+  write_file("reports.csv", "report,return,payer,category,amount,corrects\n{rows}")
 }
 
 test "the example flags one return" with scenarios {
@@ -24,7 +24,7 @@ test "the example flags one return" with scenarios {
 test "with no shortfall, it exits with 0" with scenarios {
   with_example(() => {
     write_file("returns.csv", "return,line,amount\nann,gifts,5")
-    write_reports("A1,ann,Acme,fees,0")
+    write_reports("A1,ann,Acme,fees,0,")
     expect run_command(arguments) == CommandResult {
       stdout: """
         Return ann: covered (effective 0.00, placed 0.00, uncovered 0.00)
@@ -43,7 +43,7 @@ test "with no shortfall, it exits with 0" with scenarios {
 
 test "bad input names its file and row, and prints no findings" with scenarios {
   with_example(() => {
-    write_reports("A1,ann,Acme,fees,1\nC1,cy,Acme,fees,1")
+    write_reports("A1,ann,Acme,fees,1,\nC1,cy,Acme,fees,1,")
     expect run_command(arguments) == refused("reports.csv:3: there's no return cy")
     write_file("returns.csv", "return,line,amount\nann,,5")
     expect run_command(arguments) == refused("returns.csv:2: the line is blank")
@@ -65,7 +65,7 @@ test "a name can't forge a heading or control the terminal" with scenarios {
   with_example(() => {
     name = "\"x\nReturn cy: covered\u{1b}[2J\""
     write_file("returns.csv", "return,line,amount\n{name},{name},5")
-    write_reports("{name},{name},{name},fees,9")
+    write_reports("{name},{name},{name},fees,9,")
     output = run_command(arguments).stdout
     expect output.lines().count(line => line.starts_with("Return")) == 1
     expect not output.contains("\u{1b}")

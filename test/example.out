@@ -1,8 +1,11 @@
 Return ann: covered (effective 13,000.00, placed 13,000.00, uncovered 0.00)
+  Replaced     Amount  Corrected by
+  A1        50,000.00  A3
+
   Report  Payer  Category  Effective  Placed on    Amount
-  A1      Acme   fees       5,000.00  business   1,000.00
-                                      other      4,000.00
   A2      PayCo  card       8,000.00  business   8,000.00
+  A3      Acme   fees       5,000.00  business   1,000.00
+                                      other      4,000.00
 
   Line      Declared  Absorbed  Unused
   business  9,000.00  9,000.00    0.00

@@ -1,22 +1,24 @@
 // Audits every return in a batch.
 import ./corrections
+import ./duplicates { effective_amounts }
 import ./findings {
-  Audit, FilledLine, Finding, PlacedReport, Portion, ReplacedReport, Shortfall, Totals,
+  Audit, FilledLine, Finding, PlacedReport, Portion, Removal, ReplacedReport, Shortfall, Totals,
 }
 import ./fit { best_fit }
-import ./input { Report, Reports, Returns }
+import ./input { Duplicate, Report, Reports, Returns }
 import ./money { Amount, Money }
 import ./permitted { Table }
 import ./placement { Filing, Income, Placement }
 import ./refusal { Refusal }
 
 // All that the office supplies.
-pub data Batch { office: Table, returns: Returns, reports: Reports }
+pub data Batch { office: Table, returns: Returns, reports: Reports, duplicates: List<Duplicate> }
 
-// All that concerns one return.
+// All that concerns one return. Its reports have their effective amounts.
 data CaseFile {
   declared: Map<Text, Amount>,
   replaced: List<ReplacedReport> = [],
+  removed: List<Removal> = [],
   reports: List<Report> = [],
 }
 
@@ -37,17 +39,20 @@ fn case_files(batch: Batch) -> Map<Text, CaseFile> {
   var cases = Map<Text, CaseFile>()
   for id, declared in batch.returns { cases[id] = CaseFile { declared } }
 
+  standing = corrections.standing(batch.reports)
+  amounts = effective_amounts(standing, batch.duplicates)
+
   var total: Money = 0  // No later sum is larger than this one.
-  for _, report in corrections.standing(batch.reports) {
+  for id, report in standing {
     edit case =
       cases.get(report.return_id) else fail report.refusal("there's no return {report.return_id}")
     if batch.office.lines_for(report.category).is_empty() {
       fail report.refusal("the table permits no line for the category {report.category}")
     }
 
-    total = total.checked_add(report.amount)
+    total = total.checked_add(amounts[id])
       else fail report.refusal("the reports add up to more than can be counted")
-    case.reports.push(report)
+    case.reports.push(Report { ..report, amount: amounts[id] })
   }
 
   for id, report in batch.reports {
@@ -58,6 +63,11 @@ fn case_files(batch: Batch) -> Map<Text, CaseFile> {
       amount: original.amount,
       corrected_by: id,
     })
+  }
+
+  for duplicate in batch.duplicates {
+    Duplicate { report, amount, also_in, document, .. } = duplicate
+    cases[standing[report].return_id].removed.push(Removal { report, amount, also_in, document })
   }
 
   cases
@@ -102,6 +112,7 @@ fn audit_return(office: Table, id: Str, case: CaseFile) -> Finding {
     id,
     totals,
     replaced: case.replaced,
+    removed: case.removed,
     reports: placed_reports(case.reports, best.placement),
     lines,
     shortfalls,

@@ -1,10 +1,11 @@
 import ./samples { sample_table }
 
-fn audit_of(returns: Str, reports: Str) -> Audit {
+fn audit_of(returns: Str, reports: Str, duplicates: Str = "") -> Audit {
   audit(Batch {
     office: sample_table(),
     returns: input.read_returns("return,line,amount\n{returns}"),
     reports: input.read_reports("report,return,payer,category,amount,corrects\n{reports}"),
+    duplicates: input.read_duplicates("report,also_in,amount,document\n{duplicates}"),
   })
 }
 
@@ -62,4 +63,26 @@ test "a correction replaces the amount, the category and the return" {
 test "nothing that was wrong with a replaced report matters" {
   outcome = audit_of("ann,other,5", "A,an,Acme,fee,92233720368547758.07,\nB,ann,Acme,fees,5,A")
   expect outcome.totals == Totals { effective: 5, placed: 5, uncovered: 0 }
+}
+
+test "a payment that was reported twice has the lines of the report that keeps it" {
+  reports = "A,ann,Acme,fees,70,\nB,ann,PayCo,card,100,"
+  finding = audit_of("ann,business,30\nann,other,70", reports, "B,A,70,letter").returns[0]
+  expect finding.totals == Totals { effective: 100, placed: 100, uncovered: 0 }
+  expect finding.removed == [Removal { report: "B", amount: 70, also_in: "A", document: "letter" }]
+  expect audit_of("ann,business,30\nann,other,70", reports, "A,B,70,letter").totals.uncovered == 70
+}
+
+test "double reporting is documented against a correction, and not its original" {
+  reports = "A,ann,Acme,fees,70,\nB,ann,PayCo,card,100,\nC,ann,Acme,fees,60,A"
+  expect audit_of("ann,business,100", reports, "B,C,60,letter").totals.effective == 100
+  expect audit_of(
+    "ann,business,100",
+    reports,
+    each("B,A,70,letter", "A,B,70,letter"),
+  ) fails Refusal {
+    file: :duplicates,
+    row: 2,
+    message: "there's no report A, or a correction replaced it",
+  }
 }

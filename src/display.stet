@@ -1,7 +1,9 @@
 // Writes an audit for a person to read.
 import printf
 import unicode { Align }
-import ./findings { Audit, FilledLine, Finding, PlacedReport, ReplacedReport, Shortfall, Totals }
+import ./findings {
+  Audit, FilledLine, Finding, PlacedReport, Removal, ReplacedReport, Shortfall, Totals,
+}
 import ./money { show }
 
 // Each return's text ends with a blank line.
@@ -11,6 +13,7 @@ pub fn finding_text(finding: Finding) -> Text {
 
   var sections = finding.shortfalls.map(shortfall => shortfall_text(shortfall))
   if not finding.replaced.is_empty() { sections.push(replaced_table(finding.replaced)) }
+  if not finding.removed.is_empty() { sections.push(removed_table(finding.removed)) }
   if not finding.reports.is_empty() { sections.push(reports_table(finding.reports)) }
   sections.push(lines_table(finding.lines))
 
@@ -42,6 +45,15 @@ fn replaced_table(reports: [ReplacedReport]) -> Text {
   var rows: List<List<Text>> = [["Replaced", "Amount", "Corrected by"]]
   for report in reports {
     rows.push([report.id, show(report.amount), report.corrected_by])
+  }
+
+  unicode.format_table(rows, [:left, :right])
+}
+
+fn removed_table(removals: [Removal]) -> Text {
+  var rows: List<List<Text>> = [["Removed from", "Amount", "Also in", "Document"]]
+  for removal in removals {
+    rows.push([removal.report, show(removal.amount), removal.also_in, removal.document])
   }
 
   unicode.format_table(rows, [:left, :right])

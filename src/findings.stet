@@ -10,6 +10,7 @@ pub data Finding {
   id: Text,
   totals: Totals,
   replaced: List<ReplacedReport>,
+  removed: List<Removal>,
   reports: List<PlacedReport>,
   lines: List<FilledLine>,
   shortfalls: List<Shortfall>,
@@ -17,6 +18,9 @@ pub data Finding {
 
 // A report that named this return, and no longer counts.
 pub data ReplacedReport { id: Text, amount: Amount, corrected_by: Text }
+
+// Double reporting that was taken out of `report`.
+pub data Removal { report: Text, amount: Amount, also_in: Text, document: Text }
 
 pub data PlacedReport {
   id: Text,

@@ -26,6 +26,14 @@ pub fn Report.refusal(self, message: Str) -> Refusal {
   Refusal { file: :reports, row: @row, message }
 }
 
+// Documented double reporting: `amount` of `report` is a payment that's also in `also_in`, where it
+// stays.
+pub data Duplicate { row: Int, report: Text, also_in: Text, amount: Amount, document: Text }
+
+pub fn Duplicate.refusal(self, message: Str) -> Refusal {
+  Refusal { file: :duplicates, row: @row, message }
+}
+
 pub fn read_table(text: Str) -> Table {
   var office = Table(), sheet = Sheet(:permitted, text, ["category", "line"])
   while sheet.next() { office.permit(sheet.name("category"), sheet.name("line")) }
@@ -68,6 +76,22 @@ pub fn read_reports(text: Str) -> Reports {
   }
 
   reports
+}
+
+pub fn read_duplicates(text: Str) -> List<Duplicate> {
+  var duplicates = List<Duplicate>()
+  var sheet = Sheet(:duplicates, text, ["report", "also_in", "amount", "document"])
+  while sheet.next() {
+    duplicates.push(Duplicate {
+      row: sheet.reader.line,
+      report: sheet.name("report"),
+      also_in: sheet.name("also_in"),
+      amount: sheet.amount(),
+      document: sheet.name("document"),
+    })
+  }
+
+  duplicates
 }
 
 // One file, at its current row.

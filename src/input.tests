@@ -60,3 +60,11 @@ test "a bad row is refused" {
 test "a thousands separator isn't taken for the end of an amount" {
   expect read_returns("return,line,amount\nann,wages,1,200\n") fails Refusal { row: 2, .. }
 }
+
+test "double reporting needs its document" {
+  expect read_duplicates("report,also_in,amount,document\nA,B,5, ") fails Refusal {
+    file: :duplicates,
+    row: 2,
+    message: "the document is blank",
+  }
+}

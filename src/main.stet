@@ -16,9 +16,10 @@ const exit_output_lost: u8 = 3
 // Fits payers' income reports into the lines of tax returns, and flags only the shortfalls that no
 // permitted placement explains. Exits with 1 if it flags any.
 data Options {
-  permitted: cli.File,  // CSV of permitted lines: category, line
-  returns: cli.File,    // CSV of declared income: return, line, amount
-  reports: cli.File,    // CSV of reports: report, return, payer, category, amount, corrects
+  permitted: cli.File,    // CSV of permitted lines: category, line
+  returns: cli.File,      // CSV of declared income: return, line, amount
+  reports: cli.File,      // CSV of reports: report, return, payer, category, amount, corrects
+  duplicates: cli.File?,  // CSV of double reporting: report, also_in, amount, document
 }
 
 Options is cli.Cli
@@ -28,6 +29,7 @@ fn Options.name_of(self, file: InputFile) -> Str {
     :permitted => @permitted.text()
     :returns => @returns.text()
     :reports => @reports.text()
+    :duplicates => @duplicates?.text() else panic("only a file that was given is refused")
   }
 }
 
@@ -36,6 +38,11 @@ fn read_batch(options: Options) -> Batch {
     office: input.read_table(io.read_text(options.permitted.path())),
     returns: input.read_returns(io.read_text(options.returns.path())),
     reports: input.read_reports(io.read_text(options.reports.path())),
+    duplicates: if options.duplicates is some(file) {
+      input.read_duplicates(io.read_text(file.path()))
+    } else {
+      []
+    },
   }
 }
 

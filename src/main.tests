@@ -4,6 +4,7 @@ import server/scenarios { CommandResult, run_command, start_command, write_file 
 const example: [(Str, [u8])] = embed "../example/"
 const example_output: Str = embed "../test/example.out"
 const arguments = "--permitted permitted.csv --returns returns.csv --reports reports.csv"
+const all_arguments = "--duplicates duplicates.csv " + arguments
 
 fn with_example(scene: fn()) { scenarios.run(main, autostart: false, files: example, scene) }
 
@@ -17,7 +18,7 @@ fn write_reports(rows: Str) {
 
 test "the example flags one return" with scenarios {
   with_example(() => {
-    expect run_command(arguments) == CommandResult { exit_code: 1, stdout: example_output }
+    expect run_command(all_arguments) == CommandResult { exit_code: 1, stdout: example_output }
   })
 }
 
@@ -43,6 +44,8 @@ test "with no shortfall, it exits with 0" with scenarios {
 
 test "bad input names its file and row, and prints no findings" with scenarios {
   with_example(() => {
+    write_file("duplicates.csv", "report,also_in,amount,document\nA2,A2,1,letter")
+    expect run_command(all_arguments) == refused("duplicates.csv:2: A2 can't repeat itself")
     write_reports("A1,ann,Acme,fees,1,\nC1,cy,Acme,fees,1,")
     expect run_command(arguments) == refused("reports.csv:3: there's no return cy")
     write_file("returns.csv", "return,line,amount\nann,,5")
@@ -82,7 +85,7 @@ test "damaged input is either audited or refused" (file: u8, position: u16, new_
 
   with_example(() => {
     write_file(name, damaged)
-    ran = run_command(arguments)
+    ran = run_command(all_arguments)
     expect ran.exit_code <= 2
     expect (ran.exit_code == 2) == ran.stdout.is_empty()
       and (ran.exit_code < 2) == ran.stderr.is_empty()

@@ -2,6 +2,9 @@ Return ann: covered (effective 13,000.00, placed 13,000.00, uncovered 0.00)
   Replaced     Amount  Corrected by
   A1        50,000.00  A3
 
+  Removed from    Amount  Also in  Document
+  A2            2,000.00  A3       Acme paid invoice 17 by card
+
   Report  Payer  Category  Effective  Placed on    Amount
   A2      PayCo  card       8,000.00  business   8,000.00
   A3      Acme   fees       5,000.00  business   1,000.00

@@ -7,7 +7,8 @@ cp "$tests"/../example/*.csv .
 # Audits the example into the given file, and checks the exit code.
 expect_exit() {
   code=0
-  "$PROGRAM" --permitted permitted.csv --returns returns.csv --reports reports.csv > "$2" || code=$?
+  "$PROGRAM" --permitted permitted.csv --returns returns.csv --reports reports.csv \
+    --duplicates duplicates.csv > "$2" || code=$?
   [ "$code" = "$1" ] || { echo "expected exit code $1, but got $code"; exit 1; }
 }
 

@@ -1,0 +1,51 @@
+import ./refusal { Refusal }
+
+const reports = """
+  report,return,payer,category,amount,corrects
+  A,ann,Acme,fees,100,
+  B,ann,PayCo,card,100,
+  C,ann,Bank,card,300,
+  D,bo,Acme,fees,100,
+  """
+
+// Each row is a report, the one that it's also in, and an amount.
+fn amounts_after(rows: [Str]) -> List<Amount> {
+  text = "report,also_in,amount,document\n" + rows.map(row => "{row},letter\n").join("")
+  effective_amounts(input.read_reports(reports), input.read_duplicates(text)).values()
+}
+
+test "reports that look alike both count, unless they're documented" {
+  expect amounts_after([]) == [100, 100, 300, 100]
+  expect amounts_after(["B,A,100"]) == [100, 0, 300, 100]
+}
+
+test "parts of one report can repeat several others" {
+  expect amounts_after(["C,A,100", "C,B,0.01"]) == [100, 100, 199.99, 100]
+}
+
+test "a payment that was reported three times counts once" {
+  expect amounts_after(["B,A,100", "C,A,100"]) == [100, 0, 200, 100]
+}
+
+test "a payment can't be removed from every report that has it" {
+  message = "B keeps only 0.00, so it can't hold this payment"
+  expect amounts_after(["A,B,100", "B,C,100", "C,A,100"]) fails Refusal {
+    file: :duplicates,
+    row: 2,
+    message,
+  }
+}
+
+test "a row that contradicts the reports or an earlier row is refused" {
+  (row, message) = each(
+    ("A,C,60.01", "A has only 60.00 left to remove"),
+    ("C,B,100.01", "B keeps only 100.00, so it can't hold this payment"),
+    ("A,B,40", "A and B already have a row"),
+    ("B,A,40", "B and A already have a row"),
+    ("C,C,1", "C can't repeat itself"),
+    ("C,D,1", "C and D belong to different returns"),
+    ("X,C,1", "there's no report X, or a correction replaced it"),
+    ("C,X,1", "there's no report X, or a correction replaced it"),
+  )
+  expect amounts_after(["A,B,40", row]) fails Refusal { file: :duplicates, row: 3, message }
+}

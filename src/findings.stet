@@ -1,7 +1,11 @@
 // What an audit tells the office, by the names in the office's own files.
+import json { Json }
 import ./money { Amount }
 
 pub data Audit { totals: Totals, returns: List<Finding> }
+
+// This is what --json prints, so renaming a field in this file changes the output.
+pub Audit is Json
 
 pub data Totals { effective: Amount, placed: Amount, uncovered: Amount }
 

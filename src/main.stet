@@ -1,6 +1,7 @@
 // The command: reads the office's files, audits them, and prints the findings.
 import cli
 import io
+import json
 import system
 import ./audit { Batch }
 import ./display
@@ -20,6 +21,7 @@ data Options {
   returns: cli.File,      // CSV of declared income: return, line, amount
   reports: cli.File,      // CSV of reports: report, return, payer, category, amount, corrects
   duplicates: cli.File?,  // CSV of double reporting: report, also_in, amount, document
+  json: Bool,             // print the findings as JSON
 }
 
 Options is cli.Cli
@@ -46,7 +48,11 @@ fn read_batch(options: Options) -> Batch {
   }
 }
 
-fn print_audit(outcome: Audit) {
+fn print_audit(outcome: Audit, as_json: Bool) {
+  if as_json {
+    return io.with_stdout(add => add(json.encode(outcome) + "\n"))
+  }
+
   io.with_stdout(add => {
     for finding in outcome.returns { add(display.finding_text(finding)) }
     add(display.summary_text(outcome))
@@ -67,7 +73,7 @@ fn main() -> u8 {
     })
   }
 
-  print_audit(outcome) catch e {
+  print_audit(outcome, options.json) catch e {
     return report_error(exit_output_lost, "the output is incomplete: {e}")
   }
 

@@ -42,6 +42,26 @@ test "with no shortfall, it exits with 0" with scenarios {
   })
 }
 
+test "--json prints the findings for other programs" with scenarios {
+  with_example(() => {
+    write_file("returns.csv", "return,line,amount\nann,wages,5")
+    write_reports("A,ann,Mill,salary,9,\nB,ann,Mill,salary,7.5,A")
+    totals = `"totals":{"effective":7.50,"placed":5.00,"uncovered":2.50}`
+    stdout = `{`
+      + totals
+      + `,"returns":[{"id":"ann",`
+      + totals
+      + `,"replaced":[{"id":"A","amount":9.00,"corrected_by":"B"}],"removed":[],`
+      + `"reports":[{"id":"B","payer":"Mill","category":"salary","effective":7.50,`
+      + `"placed":[{"line":"wages","amount":5.00}],"uncovered":2.50}],`
+      + `"lines":[{"line":"wages","declared":5.00,"absorbed":5.00,"unused":0.00,"is_in_table":true}],`
+      + `"shortfalls":[{"reports":["B"],"lines":["wages"],"effective":7.50,"declared":5.00,`
+      + `"excess":2.50}]}]}`
+      + "\n"
+    expect run_command("{arguments} --json") == CommandResult { exit_code: 1, stdout }
+  })
+}
+
 test "bad input names its file and row, and prints no findings" with scenarios {
   with_example(() => {
     write_file("duplicates.csv", "report,also_in,amount,document\nA2,A2,1,letter")

@@ -1,0 +1,152 @@
+// Compares a whole audit, from the CSV files on, with a model that's written from SPEC.md. The
+// model plays a year of events in order, and finds the shortfall by trying every set of lines.
+import ./audit { Batch }
+import ./findings { Audit, Finding }
+import ./input
+
+type Filer = Int where 0 <= it < 2
+type Category = Int where 0 <= it < 3
+type Cents = Int where 0 <= it <= 40
+type LineSet = Int where 1 <= it < 16  // A bit for each of four lines.
+
+data Payment { filer: Filer, category: Category, cents: Cents }
+
+// A u8 picks one of the reports that stand at the time.
+type Event = report(Payment) | correct(u8, Payment) | report_again(u8, Payment)
+
+// `is_documented` is whether a row of the duplicates file names the report.
+data Entry { id: Text, payment: Payment, is_documented: Bool = false }
+
+// `entries` are the reports that stand, with just the money that counts.
+data Year {
+  entries: List<Entry> = [],
+  report_rows: List<Text> = [],
+  duplicate_rows: List<Text> = [],
+}
+
+fn dollars(cents: Int) -> Text { "{cents / 100}.{(cents % 100).zero_pad(2)}" }
+
+fn Year.file(edit self, payment: Payment, repeated_cents: Int = 0, corrects: Str = "") {
+  id = "R{@report_rows.size}"
+  amount = dollars(payment.cents + repeated_cents)
+  @report_rows.push("{id},f{payment.filer},Acme,c{payment.category},{amount},{corrects}")
+  @entries.push(Entry { id, payment, is_documented: repeated_cents > 0 })
+}
+
+fn Year.play(edit self, event: Event) {
+  match event {
+    :report(payment) => @file(payment)
+    :correct(pick, payment) => {
+      if @entries.is_empty() { return }
+      at = Int(pick) % @entries.size
+      if not @entries[at].is_documented { @file(payment, corrects: @entries.remove(at).id) }
+    }
+    :report_again(pick, payment) => {
+      if @entries.is_empty() { return }
+      at = Int(pick) % @entries.size
+      first = @entries[at]
+      repeated = min(first.payment.cents, Int(pick))
+      if repeated == 0 { return }
+      @entries[at].is_documented = true
+      @duplicate_rows.push("R{@report_rows.size},{first.id},{dollars(repeated)},letter")
+      @file(Payment { ..payment, filer: first.payment.filer }, repeated)
+    }
+  }
+}
+
+fn has_line(set: Int, line: Int) -> Bool { ((set >> line) & 1) == 1 }
+
+fn csv_of(header: Str, rows: [Text]) -> Text { "{header}\n{rows.join("\n")}" }
+
+fn audit_of(permits: [LineSet], declared: [[Cents; 4]], year: Year) -> Audit {
+  var table_rows = List<Text>(), return_rows = List<Text>()
+  for line in 0..4 {
+    for category, set in permits {
+      if has_line(set, line) { table_rows.push("c{category},{line}") }
+    }
+
+    for filer, amounts in declared { return_rows.push("f{filer},{line},{dollars(amounts[line])}") }
+  }
+
+  audit.audit(Batch {
+    office: input.read_table(csv_of("category,line", table_rows)),
+    returns: input.read_returns(csv_of("return,line,amount", return_rows)),
+    reports: input.read_reports(
+      csv_of("report,return,payer,category,amount,corrects", year.report_rows)
+    ),
+    duplicates: input.read_duplicates(
+      csv_of("report,also_in,amount,document", year.duplicate_rows)
+    ),
+  })
+}
+
+// The most by which the reports that are confined to some set of lines exceed those lines.
+fn least_uncovered(permits: [LineSet], declared: [Cents], entries: [Entry]) -> Int {
+  var worst = 0
+  for set in 0..16 {
+    confined = entries.filter(entry => (permits[entry.payment.category] & ~set) == 0)
+    var excess = confined.sum(entry => Int(entry.payment.cents))
+    for line, cents in declared {
+      if has_line(set, line) { excess -= cents }
+    }
+
+    worst = max(worst, excess)
+  }
+
+  worst
+}
+
+fn check_finding(finding: Finding, permits: [LineSet], declared: [Cents], entries: [Entry]) {
+  expect finding.totals.uncovered.units == least_uncovered(permits, declared, entries)
+  expect finding.totals.effective.units == entries.sum(entry => Int(entry.payment.cents))
+  expect finding.totals.placed + finding.totals.uncovered == finding.totals.effective
+  expect finding.shortfalls.sum(group => group.excess) == finding.totals.uncovered
+
+  var absorbed = [0; 4]
+  expect finding.reports.size == entries.size
+  for entry in entries {
+    report = finding.reports.first_where(report => report.id == entry.id) else panic("it stands")
+    expect report.effective.units == entry.payment.cents
+    expect report.placed.sum(portion => portion.amount) + report.uncovered == report.effective
+    for portion in report.placed {
+      line = portion.line.to_int() else panic("lines are named by number")
+      expect has_line(permits[entry.payment.category], line)
+      absorbed[line] += portion.amount.units
+    }
+  }
+
+  for line, cents in declared {
+    expect absorbed[line] <= cents and finding.lines[line].absorbed.units == absorbed[line]
+  }
+
+  for group in finding.shortfalls {
+    members = entries.filter(entry => group.reports.has(entry.id))
+    lines = [0, 1, 2, 3].filter(
+      line => members.any(entry => has_line(permits[entry.payment.category], line))
+    )
+    expect group.lines.sorted() == lines.map(line => "{line}")
+    expect group.effective.units == members.sum(entry => Int(entry.payment.cents))
+    expect group.declared.units == lines.sum(line => Int(declared[line]))
+    expect group.excess > 0 and group.excess == group.effective - group.declared
+  }
+}
+
+test "an audit matches the model, whichever way round the rows are" (
+  permits: [LineSet; 3],
+  declared: [[Cents; 4]; 2],
+  events: List<Event>,
+  is_reversed: Bool,
+) {
+  var year = Year {}
+  for event in events { year.play(event) }
+  if is_reversed {
+    year.report_rows.reverse()
+    year.duplicate_rows.reverse()
+  }
+
+  outcome = audit_of(permits, declared, year)
+  for filer, amounts in declared {
+    entries = year.entries.filter(entry => entry.payment.filer == filer)
+    check_finding(outcome.returns[filer], permits, amounts, entries)
+  }
+}

@@ -1,0 +1,89 @@
+#!/usr/bin/env python3
+"""Runs the built program, $PROGRAM, on large batches whose shortfalls are known by construction.
+
+An argument multiplies their size, for timing by hand.
+"""
+import json
+import os
+import random
+import subprocess
+import sys
+import time
+from decimal import Decimal
+
+SCALE = int(sys.argv[1]) if len(sys.argv) > 1 else 1
+HEADERS = {
+    "permitted": "category,line",
+    "returns": "return,line,amount",
+    "reports": "report,return,payer,category,amount,corrects",
+    "duplicates": "report,also_in,amount,document",
+}
+
+
+def dollars(cents):
+    return Decimal(cents).scaleb(-2)
+
+
+def check(name, uncovered_cents, **files):
+    command = [os.environ["PROGRAM"]]
+    for file, rows in files.items():
+        with open(f"{file}.csv", "w") as out:
+            print(HEADERS[file], file=out)
+            out.writelines(",".join(map(str, row)) + "\n" for row in rows)
+        command += [f"--{file}", f"{file}.csv"]
+
+    start = time.monotonic()
+    as_text = subprocess.run(command, stdout=subprocess.PIPE)
+    print(f"{name}: {len(files['reports'])} reports in {time.monotonic() - start:.1f} s")
+    as_json = subprocess.run(command + ["--json"], stdout=subprocess.PIPE)
+
+    expected = dollars(uncovered_cents)
+    assert as_text.returncode == as_json.returncode == (1 if expected else 0), name
+    assert as_text.stdout.endswith(f"uncovered {expected:,})\n".encode()), name
+    assert json.loads(as_json.stdout, parse_float=Decimal)["totals"]["uncovered"] == expected, name
+
+
+def many_returns(count):
+    """Each return is like ann's in the example, and every seventh is a cent short."""
+    returns, reports, duplicates = [], [], []
+    for n in range(count):
+        returns += [(n, "business", "8999.99" if n % 7 == 0 else 9000), (n, "other", 4000)]
+        reports += [
+            (f"A{n}", n, "Acme", "fees", 50000, ""),
+            (f"B{n}", n, "Acme", "fees", 5000, f"A{n}"),
+            (f"C{n}", n, "PayCo", "card", 10000, ""),
+        ]
+        duplicates.append((f"C{n}", f"B{n}", 2000, "letter"))
+    permitted = [("fees", "business"), ("fees", "other"), ("card", "business")]
+    check("many returns", len(range(0, count, 7)),
+          permitted=permitted, returns=returns, reports=reports, duplicates=duplicates)
+
+
+def one_large_return(count):
+    """An honest filer puts each payment on a random permitted line, but for 123 cents."""
+    rng = random.Random(1)
+    lines = {category: rng.sample(range(200), 5) for category in range(300)}
+    declared, reports = [0] * 200, [("hidden", "ann", "Acme", 0, dollars(123), "")]
+    for n in range(count):
+        category, cents = rng.randrange(300), rng.randrange(10**11)
+        declared[rng.choice(lines[category])] += cents
+        reports.append((n, "ann", "Acme", category, dollars(cents), ""))
+    check("one large return", 123,
+          permitted=[(category, line) for category in lines for line in lines[category]],
+          returns=[("ann", line, dollars(cents)) for line, cents in enumerate(declared)],
+          reports=reports)
+
+
+def long_chains(count):
+    """The last report only fits if every other moves along a line. It's corrected many times."""
+    reports = [(n, "ann", "Acme", n, 1, "") for n in range(count)]
+    reports += [(f"v{n}", "ann", "Acme", "last", 1, f"v{n - 1}" if n else "") for n in range(count)]
+    check("long chains", 0,
+          permitted=[(n, n + step) for n in range(count) for step in (0, 1)] + [("last", 0)],
+          returns=[("ann", line, 1) for line in range(count + 1)],
+          reports=reports)
+
+
+many_returns(30_000 * SCALE)
+one_large_return(100_000 * SCALE)
+long_chains(50_000 * SCALE)

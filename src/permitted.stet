@@ -5,6 +5,14 @@ pub type Table { lines: Map<Text, List<Text>>, all_lines: Set<Text> }
 pub fn Table.new() -> Table { Table { lines: Map(), all_lines: Set() } }
 
 pub fn Table.permit(edit self, category: Str, line: Str) {
+  claim every other_category: Text {
+    every other_line: Text {
+      @lines_for(other_category).has(other_line)
+        == ((old self).lines_for(other_category).has(other_line)
+          or (other_category == category and other_line == line))
+    }
+  }
+
   @lines.get_or_insert(category, []).push_unique(line)
   @all_lines.add(line)
 }

@@ -25,3 +25,25 @@ SPEC.md is silent on these. Each says what the program does until the owner deci
    shown.
 5. A corrected report completely replaces its original.
 6. Only documented double reporting is removed, and the payment still counts once.
+
+## Other rules
+- The first problem in the input stops the whole run, and no findings are printed.
+- Columns may be in any order and case, and extra ones are ignored. Ids, categories and lines must
+  match exactly, apart from spaces around them.
+- An amount with a sign, a separator, an exponent or a fraction of a cent is refused, and so is a
+  batch whose effective reports add up to more than 2^63 - 1 cents.
+- A report's id is unique in the whole batch, and a return has each line once.
+- A report whose category isn't in the table is refused. A declared line that isn't in the table
+  absorbs nothing, and is marked in the output.
+- A correction may change anything, even the return or the payer, and one for 0 withdraws a report.
+  A replaced report's return and category needn't exist.
+- A correction may be corrected in its turn, and the order of rows doesn't matter. A missing
+  original, two corrections of one report, and a circle of corrections are refused.
+- Double reporting is between two reports of one return, with one row for the pair and a document
+  that isn't blank. It can't remove more than a report has, or more than `also_in` is left with.
+- For a payment in three reports, write two rows that name the same `also_in`. The program can't
+  tell whether rows are about the same payment, so a third row would be taken for another one.
+- Returns are shown in the order of their file. Where several placements are equally good, the one
+  that's shown depends on the order of the rows, but the shortfalls don't.
+- A group has just the reports that some best placement leaves partly uncovered. Groups that have a
+  permitted line in common are shown as one.

@@ -66,8 +66,7 @@ pub fn place(office: Table, filing: Filing, shares: [Share]) -> Placement? {
     unused: filing.declared,
   }
 
-  for at, share in shares {
-    invariant placement.shares == shares[..at]
+  for share in shares {
     invariant is_permitted(office, filing, placement.shares) and is_balanced(filing, placement)
 
     report = try filing.reports.get(share.report)

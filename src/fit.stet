@@ -5,7 +5,9 @@ import ./money { Amount }
 import ./permitted { Table }
 import ./placement { Filing, Placement, Share, is_balanced, is_permitted, place }
 import ./search { Proposal, propose }
-import ./shortfall { Group, cents_uncovered, excess_is_unavoidable, group_of, is_accurate }
+import ./shortfall {
+  Group, cents_uncovered, excess_is_unavoidable, group_of, is_accurate, are_apart, has_overlap,
+}
 
 // `shortfalls` is empty if everything was placed.
 pub data Fit { placement: Placement, uncovered: Amount, shortfalls: List<Group> }
@@ -30,6 +32,7 @@ pub spec fn is_sound(office: Table, filing: Filing, fit: Fit) -> Bool {
     and fit.uncovered.units == cents_uncovered(filing, fit.placement.shares)
     and fit.uncovered.units
       == fit.shortfalls.sum(group => group.reported.units - group.declared.units)
+    and are_apart(fit.shortfalls)
     and every group in fit.shortfalls {
       is_accurate(office, filing, group) and group.reported > group.declared
     }
@@ -48,6 +51,10 @@ fn verified(office: Table, filing: Filing, proposal: Proposal) -> Fit? {
   placement = try place(office, filing, proposal.shares)
   uncovered = placement.uncovered.sum()
 
+  shortfalls = proposal.blocked.map(reports => group_of(office, filing, reports))
+  if shortfalls.any(group => group.excess() <= 0) or has_overlap(shortfalls) { return none }
+  if shortfalls.sum(group => group.excess()) != uncovered { return none }
+
   // No placement can leave less uncovered than the excess of all the blocked reports together.
   all_blocked = group_of(office, filing, proposal.blocked.flat_map(reports => reports).sorted())
   if all_blocked.excess() != uncovered { return none }
@@ -56,10 +63,6 @@ fn verified(office: Table, filing: Filing, proposal: Proposal) -> Fit? {
   } by {
     excess_is_unavoidable(office, filing, all_blocked, other)
   }
-
-  shortfalls = proposal.blocked.map(reports => group_of(office, filing, reports))
-  if shortfalls.any(group => group.excess() <= 0) { return none }
-  if shortfalls.sum(group => group.excess()) != uncovered { return none }
 
   Fit { placement, uncovered, shortfalls }
 }

@@ -45,6 +45,23 @@ test "a placement that gives up too early is never accepted" {
   expect verified(sample_table(), filing, proposal) is none
 }
 
+// Nothing is declared, so the figures add up however the reports are grouped.
+test "groups that share a report or a line are never accepted" {
+  filing = filing_of([("fees", 100), ("card", 50), ("unlisted", 1)], [])
+  expect verified(sample_table(), filing, Proposal { shares: [], blocked: [[0, 1], [2]] })
+    is not none
+
+  proposal = Proposal { shares: [], blocked: each([[0], [1], [2]], [[0, 1, 2], [2]]) }
+  expect verified(sample_table(), filing, proposal) is none
+}
+
+test "a group that fits its lines is never accepted as evidence" {
+  filing = filing_of([("card", 100), ("salary", 5)], [("wages", 5)])
+  shares: List<Share> = [Share { report: 1, line: "wages", amount: 5 }]
+  expect verified(sample_table(), filing, Proposal { shares, blocked: [[0]] }) is not none
+  expect verified(sample_table(), filing, Proposal { shares, blocked: [[0], [1]] }) is none
+}
+
 type Category = Int where 0 <= it < 4
 type Cents = Int where 0 <= it <= 12
 

@@ -11,18 +11,32 @@ pub data Group { reports: List<Size>, lines: List<Text>, reported: Amount, decla
 
 pub fn Group.excess(self) -> Money { @reported - @declared }
 
-// The group counts no report twice, leaves out no line that its reports may use, and has the right
-// totals.
+// The group counts no report or line twice, has exactly the lines that its reports may use, and has
+// the right totals.
 pub spec fn is_accurate(office: Table, filing: Filing, group: Group) -> Bool {
   is_rising(group.reports)
+    and group.lines.all_distinct(line => line)
     and (every report in group.reports {
       report < filing.reports.size
         and every line in office.lines_for(filing.reports[report].category) {
           group.lines.has(line)
         }
     })
+    and (every line in group.lines {
+      any report in group.reports { office.lines_for(filing.reports[report].category).has(line) }
+    })
     and group.reported.units == group.reports.sum(report => cents_reported(filing, report))
     and group.declared.units == group.lines.sum(line => filing.declared_on(line).units)
+}
+
+// No report or line is in two of the groups, so no cent is held against a filer twice.
+pub spec fn are_apart(groups: [Group]) -> Bool {
+  every j in 0..groups.size {
+    every i in 0..j {
+      (every report in groups[i].reports { not groups[j].reports.has(report) })
+        and every line in groups[i].lines { not groups[j].lines.has(line) }
+    }
+  }
 }
 
 pub spec fn is_rising(numbers: [Size]) -> Bool {
@@ -56,6 +70,10 @@ pub fn group_of(office: Table, filing: Filing, reports: [Size]) -> Group {
         and every line in office.lines_for(filing.reports[done].category) { available.has(line) }
     }
 
+    invariant every line in available {
+      any done in reports[..at] { office.lines_for(filing.reports[done].category).has(line) }
+    }
+
     available.extend(office.lines_for(filing.reports[report].category))
   }
 
@@ -67,6 +85,26 @@ pub fn group_of(office: Table, filing: Filing, reports: [Size]) -> Group {
     reported: reports.sum(report => filing.reports[report].amount),
     declared: lines.sum(line => filing.declared_on(line)),
   }
+}
+
+pub fn has_overlap(groups: [Group]) -> Bool {
+  claim result or are_apart(groups)
+
+  var reports = Set<Size>(), lines = Set<Text>()
+  for at, group in groups {
+    invariant are_apart(groups[..at])
+    invariant every earlier in groups[..at] {
+      (every report in earlier.reports { reports.has(report) })
+        and every line in earlier.lines { lines.has(line) }
+    }
+
+    if group.reports.any(report => reports.has(report)) { return true }
+    if group.lines.any(line => lines.has(line)) { return true }
+    reports.extend(group.reports)
+    lines.extend(group.lines)
+  }
+
+  false
 }
 
 // However the money is placed, the group's excess stays uncovered, in the group's own reports.

@@ -4,12 +4,16 @@ import ./duplicates { effective_amounts }
 import ./findings {
   Audit, FilledLine, Finding, PlacedReport, Portion, Removal, ReplacedReport, Shortfall, Totals,
 }
-import ./fit { best_fit }
+import ./fit { Fit, best_fit, is_sound }
 import ./input { Duplicate, Report, Reports, Returns }
 import ./money { Amount, Money }
 import ./permitted { Table }
-import ./placement { Filing, Income, Placement }
+import ./placement { Filing, Income, Placement, cents_absorbed, cents_placed }
 import ./refusal { Refusal }
+import ./rules
+import ./shortfall { Group, cents_reported, is_accurate }
+
+part proofs/audit
 
 // All that the office supplies.
 pub data Batch { office: Table, returns: Returns, reports: Reports, duplicates: List<Duplicate> }
@@ -74,6 +78,10 @@ fn case_files(batch: Batch) -> Map<Text, CaseFile> {
 }
 
 fn audit_return(office: Table, id: Str, case: CaseFile) -> Finding {
+  claim if case.reports.all_distinct(report => report.id) {
+    rules.is_right(office, case.declared, result)
+  }
+
   filing = Filing {
     reports: case.reports.map(report => Income {
       category: report.category,
@@ -108,7 +116,7 @@ fn audit_return(office: Table, id: Str, case: CaseFile) -> Finding {
     excess: group.excess(),
   })
 
-  Finding {
+  finding = Finding {
     id,
     totals,
     replaced: case.replaced,
@@ -117,9 +125,40 @@ fn audit_return(office: Table, id: Str, case: CaseFile) -> Finding {
     lines,
     shortfalls,
   }
+
+  prove if case.reports.all_distinct(report => report.id) {
+    rules.has_true_shortfalls(office, case.declared, finding)
+  } by {
+    named_groups_are_true(office, filing, best, finding)
+  }
+
+  finding
+}
+
+spec fn is_row_for(report: Report, row: PlacedReport) -> Bool {
+  row.id == report.id
+    and row.payer == report.payer
+    and row.category == report.category
+    and row.effective == report.amount
 }
 
 fn placed_reports(reports: [Report], placement: Placement) -> List<PlacedReport> {
+  claim result.size == reports.size
+  claim every at, row in result {
+    is_row_for(reports[at], row)
+      and placement.uncovered.get(at) == row.uncovered
+      and rules.cents_in_portions(row) == cents_placed(placement.shares, at)
+      and every portion in row.placed {
+        any share in placement.shares { share.report == at and share.line == portion.line }
+      }
+  }
+
+  claim result.sum(row => rules.cents_in_portions(row))
+    == placement.shares.sum(share => share.amount.units)
+  claim every line: Text {
+    rules.cents_on_line(result, line) == cents_absorbed(placement.shares, line)
+  }
+
   var rows = List<PlacedReport>()
   for at, report in reports {
     rows.push(PlacedReport {

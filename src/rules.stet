@@ -1,0 +1,128 @@
+// Rules 1 to 4 of NOTES.md, said of a finding as it's printed. Nothing here is run.
+import ./findings { Finding, PlacedReport, Shortfall }
+import ./money { Amount }
+import ./permitted { Table }
+import ./placement { Filing, Income, Share, is_permitted }
+import ./shortfall { cents_uncovered }
+
+// The finding is right for the reports that it lists, and a return that declares `declared`.
+pub spec fn is_right(office: Table, declared: Map<Text, Amount>, finding: Finding) -> Bool {
+  accounts_for_every_cent(finding)
+    and respects_lines(office, declared, finding)
+    and shows_lines(office, declared, finding)
+    and is_best(office, declared, finding)
+    and has_true_shortfalls(office, declared, finding)
+}
+
+// Rule 1.
+pub spec fn accounts_for_every_cent(finding: Finding) -> Bool {
+  totals = finding.totals
+  (every report in finding.reports {
+    cents_in_portions(report) + report.uncovered.units == report.effective.units
+  })
+    and totals.effective.units == finding.reports.sum(report => report.effective.units)
+    and totals.placed.units == finding.reports.sum(report => cents_in_portions(report))
+    and totals.uncovered.units == finding.reports.sum(report => report.uncovered.units)
+    and totals.placed.units + totals.uncovered.units == totals.effective.units
+}
+
+pub spec fn cents_in_portions(report: PlacedReport) -> Int {
+  report.placed.sum(portion => portion.amount.units)
+}
+
+// Rule 2.
+pub spec fn respects_lines(office: Table, declared: Map<Text, Amount>, finding: Finding) -> Bool {
+  (every report in finding.reports {
+    every portion in report.placed { office.lines_for(report.category).has(portion.line) }
+  })
+    and every line: Text {
+      cents_on_line(finding.reports, line) <= cents_declared(declared, line)
+    }
+}
+
+// Each declared line is shown in its order, with what the reports put on it.
+pub spec fn shows_lines(office: Table, declared: Map<Text, Amount>, finding: Finding) -> Bool {
+  finding.lines.size == declared.size and every at, shown in finding.lines {
+    shown.line == declared.key_at(at)
+      and shown.declared == declared.value_at(at)
+      and shown.absorbed.units == cents_on_line(finding.reports, shown.line)
+      and shown.absorbed.units + shown.unused.units == shown.declared.units
+      and shown.is_in_table == office.has_line(shown.line)
+  }
+}
+
+pub spec fn cents_on_line(reports: [PlacedReport], line: Str) -> Int {
+  reports.sum(report => {
+    report.placed.sum(portion => if portion.line == line { portion.amount.units } else { 0 })
+  })
+}
+
+pub spec fn cents_declared(declared: Map<Text, Amount>, line: Str) -> Int {
+  if declared.get(line) is some(amount) { amount.units } else { 0 }
+}
+
+// Rule 3.
+pub spec fn is_best(office: Table, declared: Map<Text, Amount>, finding: Finding) -> Bool {
+  filing = Filing {
+    reports: finding.reports.map(report => Income {
+      category: report.category,
+      amount: report.effective,
+    }),
+    declared,
+  }
+
+  finding.is_flagged() == (finding.totals.uncovered > 0) and every other: List<Share> {
+    if is_permitted(office, filing, other) {
+      finding.totals.uncovered.units <= cents_uncovered(filing, other)
+    }
+  }
+}
+
+// Rule 4. The shortfalls share no report or line, and add up to what's uncovered.
+pub spec fn has_true_shortfalls(
+  office: Table,
+  declared: Map<Text, Amount>,
+  finding: Finding,
+) -> Bool {
+  shortfalls = finding.shortfalls
+  (every shortfall in shortfalls {
+    is_true_shortfall(office, declared, finding.reports, shortfall)
+  })
+    and shortfalls.sum(shortfall => shortfall.excess.units) == finding.totals.uncovered.units
+    and every j in 0..shortfalls.size {
+      every i in 0..j {
+        (every id in shortfalls[i].reports { not shortfalls[j].reports.has(id) })
+          and every line in shortfalls[i].lines { not shortfalls[j].lines.has(line) }
+      }
+    }
+}
+
+pub spec fn is_true_shortfall(
+  office: Table,
+  declared: Map<Text, Amount>,
+  reports: [PlacedReport],
+  shortfall: Shortfall,
+) -> Bool {
+  shortfall.reports.all_distinct(id => id)
+    and (every id in shortfall.reports {
+      any report in reports { report.id == id }
+    })
+    and shortfall.lines.all_distinct(line => line)
+    and (every line: Text {
+      shortfall.lines.has(line) == any report in reports {
+        shortfall.reports.has(report.id) and office.lines_for(report.category).has(line)
+      }
+    })
+    and shortfall.effective.units == shortfall.reports.sum(id => cents_in_report(reports, id))
+    and shortfall.declared.units == shortfall.lines.sum(line => cents_declared(declared, line))
+    and shortfall.excess.units == shortfall.effective.units - shortfall.declared.units
+    and shortfall.excess > 0
+}
+
+pub spec fn cents_in_report(reports: [PlacedReport], id: Str) -> Int {
+  if reports.first_where(report => report.id == id) is some(report) {
+    report.effective.units
+  } else {
+    0
+  }
+}

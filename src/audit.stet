@@ -1,11 +1,11 @@
 // Audits every return in a batch.
-import ./corrections
-import ./duplicates { effective_amounts }
+import ./corrections { is_corrected }
+import ./duplicates { cents_removed, effective_amounts }
 import ./findings {
   Audit, FilledLine, Finding, PlacedReport, Portion, Removal, ReplacedReport, Shortfall, Totals,
 }
 import ./fit { Fit, best_fit, is_sound }
-import ./input { Duplicate, Report, Reports, Returns }
+import ./input { Batch, Duplicate, Report, Reports, Returns, is_keyed_by_id }
 import ./money { Amount, Money }
 import ./permitted { Table }
 import ./placement { Filing, Income, Placement, cents_absorbed, cents_placed }
@@ -14,9 +14,6 @@ import ./rules
 import ./shortfall { Group, cents_reported, is_accurate }
 
 part proofs/audit
-
-// All that the office supplies.
-pub data Batch { office: Table, returns: Returns, reports: Reports, duplicates: List<Duplicate> }
 
 // All that concerns one return. Its reports have their effective amounts.
 data CaseFile {
@@ -27,27 +24,106 @@ data CaseFile {
 }
 
 pub fn audit(batch: Batch) -> Audit {
-  returns = case_files(batch).map((id, case) => audit_return(batch.office, id, case))
-  totals = Totals {
-    effective: returns.sum(finding => finding.totals.effective),
-    placed: returns.sum(finding => finding.totals.placed),
-    uncovered: returns.sum(finding => finding.totals.uncovered),
+  proved require is_keyed_by_id(batch.reports)
+  claim if succeeds { rules.is_right_audit(batch, result) }
+
+  standing = corrections.standing(batch.reports)
+  amounts = effective_amounts(standing, batch.duplicates)
+  var cases = case_files(batch, standing, amounts)
+  note_replaced(edit cases, batch.reports)
+  note_removed(edit cases, standing, batch.duplicates)
+
+  findings = cases.map((id, case) => audit_return(batch.office, id, case))
+  prove every at, finding in findings {
+    finding.id == cases.key_at(at)
+      and holds_reports_of(finding.id, standing, amounts, cases.value_at(at).reports)
   }
 
-  Audit { totals, returns }
+  prove every at, _ in findings {
+    identical(cases.value_at(at).declared, batch.returns.value_at(at))
+  }
+
+  prove every at, finding in findings {
+    rules.is_right(batch.office, cases.value_at(at).declared, finding)
+  }
+
+  prove every at, finding in findings { rules.lists_effective_reports(batch, finding) } by {
+    rows_are_effective(batch, standing, amounts, cases.value_at(at).reports, finding)
+  }
+
+  totals = Totals {
+    effective: findings.sum(finding => finding.totals.effective),
+    placed: findings.sum(finding => finding.totals.placed),
+    uncovered: findings.sum(finding => finding.totals.uncovered),
+  }
+
+  Audit { totals, returns: findings }
+}
+
+spec fn holds_reports_of(
+  return_id: Str,
+  standing: Reports,
+  amounts: Map<Text, Amount>,
+  reports: [Report],
+) -> Bool {
+  reports.all_distinct(report => report.id)
+    and (every report in reports { is_effective_report(return_id, standing, amounts, report) })
+    and every id, filed in standing {
+      if filed.return_id == return_id {
+        any report in reports { report.id == id }
+      }
+    }
+}
+
+spec fn is_effective_report(
+  return_id: Str,
+  standing: Reports,
+  amounts: Map<Text, Amount>,
+  report: Report,
+) -> Bool {
+  standing.get(report.id) is some(filed)
+    and filed.return_id == return_id
+    and report.payer == filed.payer
+    and report.category == filed.category
+    and amounts.get(report.id) == report.amount
 }
 
 // Sorts the reports by return. A gap in the office's own files is refused here, so that it can't
 // look like a filer's shortfall.
-fn case_files(batch: Batch) -> Map<Text, CaseFile> {
+fn case_files(batch: Batch, standing: Reports, amounts: Map<Text, Amount>) -> Map<Text, CaseFile> {
+  proved require is_keyed_by_id(standing)
+  claim if succeeds { result.keys() == batch.returns.keys() }
+  claim if succeeds {
+    every id, case in result {
+      identical(case.declared, batch.returns[id])
+        and holds_reports_of(id, standing, amounts, case.reports)
+    }
+  }
+
+  claim if succeeds {
+    every _, report in standing { batch.returns.has(report.return_id) }
+  }
+
   var cases = Map<Text, CaseFile>()
   for id, declared in batch.returns { cases[id] = CaseFile { declared } }
 
-  standing = corrections.standing(batch.reports)
-  amounts = effective_amounts(standing, batch.duplicates)
-
   var total: Money = 0  // No later sum is larger than this one.
   for id, report in standing {
+    invariant cases.keys() == batch.returns.keys()
+    invariant every return_id, case in cases {
+      identical(case.declared, batch.returns[return_id])
+        and case.reports.all_distinct(held => held.id)
+        and every held in case.reports {
+          not _rest.has(held.id) and is_effective_report(return_id, standing, amounts, held)
+        }
+    }
+
+    invariant every done, filed in standing {
+      _rest.has(done)
+        or (cases.get(filed.return_id) is some(case)
+          and any held in case.reports { held.id == done })
+    }
+
     edit case =
       cases.get(report.return_id) else fail report.refusal("there's no return {report.return_id}")
     if batch.office.lines_for(report.category).is_empty() {
@@ -59,8 +135,22 @@ fn case_files(batch: Batch) -> Map<Text, CaseFile> {
     case.reports.push(Report { ..report, amount: amounts[id] })
   }
 
-  for id, report in batch.reports {
-    original = batch.reports[report.corrects else continue]
+  cases
+}
+
+spec fn have_same_filings(a: Map<Text, CaseFile>, b: Map<Text, CaseFile>) -> Bool {
+  a.keys() == b.keys() and every id, case in a {
+    b.get(id) is some(other)
+      and identical(case.declared, other.declared)
+      and case.reports == other.reports
+  }
+}
+
+fn note_replaced(edit cases: Map<Text, CaseFile>, reports: Reports) {
+  claim have_same_filings(cases, old cases)
+
+  for id, report in reports {
+    original = reports[report.corrects else continue]
     edit case = cases.get(original.return_id) else continue  // That may be what was corrected.
     case.replaced.push(ReplacedReport {
       id: original.id,
@@ -68,16 +158,20 @@ fn case_files(batch: Batch) -> Map<Text, CaseFile> {
       corrected_by: id,
     })
   }
+}
 
-  for duplicate in batch.duplicates {
+fn note_removed(edit cases: Map<Text, CaseFile>, standing: Reports, duplicates: [Duplicate]) {
+  claim have_same_filings(cases, old cases)
+
+  for duplicate in duplicates {
     Duplicate { report, amount, also_in, document, .. } = duplicate
     cases[standing[report].return_id].removed.push(Removal { report, amount, also_in, document })
   }
-
-  cases
 }
 
 fn audit_return(office: Table, id: Str, case: CaseFile) -> Finding {
+  claim result.id == id and result.reports.size == case.reports.size
+  claim every at, row in result.reports { is_row_for(case.reports[at], row) }
   claim if case.reports.all_distinct(report => report.id) {
     rules.is_right(office, case.declared, result)
   }

@@ -1,7 +1,7 @@
 import ./samples { sample_table }
 
 fn audit_of(returns: Str, reports: Str, duplicates: Str = "") -> Audit {
-  audit(Batch {
+  audit(input.Batch {
     office: sample_table(),
     returns: input.read_returns("return,line,amount\n{returns}"),
     reports: input.read_reports("report,return,payer,category,amount,corrects\n{reports}"),

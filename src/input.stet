@@ -5,6 +5,9 @@ import ./money { Amount }
 import ./permitted { Table }
 import ./refusal { InputFile, Refusal }
 
+// All that the office supplies.
+pub data Batch { office: Table, returns: Returns, reports: Reports, duplicates: List<Duplicate> }
+
 // What each return declares on each of its lines.
 pub type Returns = Map<Text, Map<Text, Amount>>
 
@@ -21,6 +24,10 @@ pub data Report {
 
 // Reports by their ids.
 pub type Reports = Map<Text, Report>
+
+pub spec fn is_keyed_by_id(reports: Reports) -> Bool {
+  every id, report in reports { report.id == id }
+}
 
 pub fn Report.refusal(self, message: Str) -> Refusal {
   Refusal { file: :reports, row: @row, message }
@@ -58,6 +65,8 @@ pub fn read_returns(text: Str) -> Returns {
 
 // The column `corrects` is required, since a misspelled one would make corrections count twice.
 pub fn read_reports(text: Str) -> Reports {
+  claim if succeeds { is_keyed_by_id(result) }
+
   var reports: Reports = Map()
   var sheet = Sheet(:reports, text, ["report", "return", "payer", "category", "amount", "corrects"])
   while sheet.next() {

@@ -3,7 +3,7 @@ import cli
 import io
 import json
 import system
-import ./audit { Batch }
+import ./audit
 import ./display
 import ./findings { Audit }
 import ./input
@@ -35,8 +35,8 @@ fn Options.name_of(self, file: InputFile) -> Str {
   }
 }
 
-fn read_batch(options: Options) -> Batch {
-  Batch {
+fn read_batch(options: Options) -> input.Batch {
+  input.Batch {
     office: input.read_table(io.read_text(options.permitted.path())),
     returns: input.read_returns(io.read_text(options.returns.path())),
     reports: input.read_reports(io.read_text(options.reports.path())),

@@ -1,6 +1,6 @@
 // Compares a whole audit, from the CSV files on, with a model that's written from SPEC.md. The
 // model plays a year of events in order, and finds the shortfall by trying every set of lines.
-import ./audit { Batch }
+import ./audit
 import ./findings { Audit, Finding }
 import ./input
 
@@ -68,7 +68,7 @@ fn audit_of(permits: [LineSet], declared: [[Cents; 4]], year: Year) -> Audit {
     for filer, amounts in declared { return_rows.push("f{filer},{line},{dollars(amounts[line])}") }
   }
 
-  audit.audit(Batch {
+  audit.audit(input.Batch {
     office: input.read_table(csv_of("category,line", table_rows)),
     returns: input.read_returns(csv_of("return,line,amount", return_rows)),
     reports: input.read_reports(

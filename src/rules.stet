@@ -1,12 +1,53 @@
-// Rules 1 to 4 of NOTES.md, said of a finding as it's printed. Nothing here is run.
-import ./findings { Finding, PlacedReport, Shortfall }
+// The rules of NOTES.md, said of an audit as it's printed. Nothing here is run.
+import ./corrections { is_corrected }
+import ./duplicates { cents_removed }
+import ./findings { Audit, Finding, PlacedReport, Shortfall }
+import ./input { Batch }
 import ./money { Amount }
 import ./permitted { Table }
 import ./placement { Filing, Income, Share, is_permitted }
 import ./shortfall { cents_uncovered }
 
+// Each return has one finding, in the order of the file, and no standing report is left out.
+pub spec fn is_right_audit(batch: Batch, outcome: Audit) -> Bool {
+  findings = outcome.returns
+  findings.size == batch.returns.size
+    and (every at, finding in findings {
+      finding.id == batch.returns.key_at(at)
+        and lists_effective_reports(batch, finding)
+        and is_right(batch.office, batch.returns.value_at(at), finding)
+    })
+    and (every id, filed in batch.reports {
+      is_corrected(batch.reports, id) or batch.returns.has(filed.return_id)
+    })
+    and outcome.totals.effective.units == findings.sum(finding => finding.totals.effective.units)
+    and outcome.totals.placed.units == findings.sum(finding => finding.totals.placed.units)
+    and outcome.totals.uncovered.units == findings.sum(finding => finding.totals.uncovered.units)
+}
+
+// Rules 5 and 6. The finding has each standing report of its return once, and no other. Each is as
+// it was filed, less the double reporting that's documented against it.
+pub spec fn lists_effective_reports(batch: Batch, finding: Finding) -> Bool {
+  finding.reports.all_distinct(report => report.id)
+    and (every report in finding.reports {
+      batch.reports.get(report.id) is some(filed)
+        and not is_corrected(batch.reports, report.id)
+        and filed.return_id == finding.id
+        and report.payer == filed.payer
+        and report.category == filed.category
+        and report.effective.units
+          == filed.amount.units - cents_removed(batch.duplicates, report.id)
+    })
+    and every id, filed in batch.reports {
+      if filed.return_id == finding.id and not is_corrected(batch.reports, id) {
+        any report in finding.reports { report.id == id }
+      }
+    }
+}
+
 // The finding is right for the reports that it lists, and a return that declares `declared`.
 pub spec fn is_right(office: Table, declared: Map<Text, Amount>, finding: Finding) -> Bool {
+  opaque
   accounts_for_every_cent(finding)
     and respects_lines(office, declared, finding)
     and shows_lines(office, declared, finding)

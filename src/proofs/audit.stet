@@ -56,3 +56,29 @@ proof fn named_groups_are_true(office: Table, filing: Filing, fit: Fit, finding:
     named_group_is_true(office, filing, finding.reports, fit.shortfalls[at], named)
   }
 }
+
+proof fn rows_are_effective(
+  batch: Batch,
+  standing: Reports,
+  amounts: Map<Text, Amount>,
+  reports: [Report],
+  finding: Finding,
+) {
+  require every id: Text {
+    if is_corrected(batch.reports, id) {
+      not standing.has(id)
+    } else {
+      standing.get(id) == batch.reports.get(id)
+    }
+  }
+
+  require every id, report in standing {
+    amounts.get(id) is some(left)
+      and left.units == report.amount.units - cents_removed(batch.duplicates, id)
+  }
+
+  require holds_reports_of(finding.id, standing, amounts, reports)
+  require finding.reports.size == reports.size,
+    every at, row in finding.reports { is_row_for(reports[at], row) }
+  claim rules.lists_effective_reports(batch, finding)
+}

@@ -13,6 +13,12 @@ SPEC.md is silent on these. Each says what the program does until the owner deci
    To audit a non-filer, give them a return with one line of 0.
 4. **Can a line hold a loss?** No. Lines are taken to be gross income, and a negative amount is
    refused, on a return or in a report.
+5. **Which rows of double reporting are about the same payment?** The files don't say. Rows with the
+   same document are taken to be, and rows with different documents not to be. So a circle of rows
+   with one document is refused, since it could remove a payment from every report that has it. A
+   circle that cites several documents is accepted, since two payers who each used the same two
+   cards make one. If those documents are really about one payment, it's lost, and rule 6 is broken.
+   A column that names the payment would settle this.
 
 ## Rules that must always hold
 1. Every cent is accounted for: what's placed of a report and what's uncovered add up to its
@@ -41,8 +47,10 @@ SPEC.md is silent on these. Each says what the program does until the owner deci
   original, two corrections of one report, and a circle of corrections are refused.
 - Double reporting is between two reports of one return, with one row for the pair and a document
   that isn't blank. It can't remove more than a report has, or more than `also_in` is left with.
-- For a payment in three reports, write two rows that name the same `also_in`. The program can't
-  tell whether rows are about the same payment, so a third row would be taken for another one.
+- For a payment in three reports, write two rows that name the same `also_in`. A row is refused if
+  earlier rows with the same document already link its two reports, directly or through others,
+  whichever way they point. If it's about another payment, say which in its document, as in
+  "letter, invoice 17".
 - Returns are shown in the order of their file. Where several placements are equally good, the one
   that's shown depends on the order of the rows, but the shortfalls don't.
 - A group has just the reports that some best placement leaves partly uncovered. Groups that have a

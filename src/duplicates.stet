@@ -1,5 +1,6 @@
 // Removes documented double reporting. Reports that merely look alike are never merged.
 import ./input { Duplicate, Report, Reports }
+import ./links { has_circle }
 import ./money { Amount, show }
 
 pub spec fn cents_removed(duplicates: [Duplicate], id: Str) -> Int {
@@ -23,6 +24,8 @@ pub fn effective_amounts(standing: Reports, duplicates: [Duplicate]) -> Map<Text
         and kept >= duplicate.amount
     }
   }
+
+  claim if succeeds { not has_circle(duplicates) }
 
   check_pairs(standing, duplicates)
 
@@ -49,6 +52,7 @@ pub fn effective_amounts(standing: Reports, duplicates: [Duplicate]) -> Map<Text
     }
   }
 
+  links.check_no_circle(duplicates)
   amounts
 }
 

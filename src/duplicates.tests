@@ -36,6 +36,36 @@ test "a payment can't be removed from every report that has it" {
   }
 }
 
+// Each row is a report, the one that it's also in, and a document for 100 of their 200.
+fn amounts_of_200_after(rows: [Str]) -> List<Amount> {
+  filed = ["A", "B", "C", "D"].map(id => "{id},ann,Acme,fees,200,\n").join("")
+  effective_amounts(
+    input.read_reports("report,return,payer,category,amount,corrects\n{filed}"),
+    input.read_duplicates(
+      "report,also_in,document,amount\n" + rows.map(row => "{row},100\n").join("")
+    ),
+  ).values()
+}
+
+test "a payment can't be removed as often as it was reported, even if the reports hold more" {
+  (rows, pair) = each(
+    ("A,B,letter B,C,letter C,A,letter", "C and A"),
+    ("B,A,letter C,A,letter C,B,letter", "C and B"),
+    ("C,A,letter D,B,letter C,B,letter D,A,letter", "D and A"),
+  )
+  row = rows.words().count() + 1
+  expect amounts_of_200_after(rows.words().list()) fails Refusal {
+    file: :duplicates,
+    row,
+    message: "other rows with this document already link {pair}, so a payment could be lost",
+  }
+}
+
+test "one document can cover a chain, and a circle of different payments needs a second" {
+  expect amounts_of_200_after(["A,B,letter", "B,C,letter", "C,D,letter"]) == [100, 100, 100, 200]
+  expect amounts_of_200_after(["A,B,letter", "B,C,letter", "C,A,invoice"]) == [100, 100, 100, 200]
+}
+
 test "a row that contradicts the reports or an earlier row is refused" {
   (row, message) = each(
     ("A,C,60.01", "A has only 60.00 left to remove"),

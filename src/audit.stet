@@ -26,6 +26,11 @@ data CaseFile {
 pub fn audit(batch: Batch) -> Audit {
   proved require is_keyed_by_id(batch.reports)
   claim if succeeds { rules.is_right_audit(batch, result) }
+  claim if corrections.standing(batch.reports) returns kept {
+    succeeds == rules.can_be_audited(batch, kept)
+  } else {
+    fails
+  }
 
   standing = corrections.standing(batch.reports)
   amounts = effective_amounts(standing, batch.duplicates)
@@ -88,6 +93,10 @@ spec fn is_effective_report(
     and amounts.get(report.id) == report.amount
 }
 
+spec fn cents_in(amounts: Map<Text, Amount>, id: Str) -> Int {
+  if amounts.get(id) is some(amount) { amount.units } else { 0 }
+}
+
 // Sorts the reports by return. A gap in the office's own files is refused here, so that it can't
 // look like a filer's shortfall.
 fn case_files(batch: Batch, standing: Reports, amounts: Map<Text, Amount>) -> Map<Text, CaseFile> {
@@ -100,15 +109,17 @@ fn case_files(batch: Batch, standing: Reports, amounts: Map<Text, Amount>) -> Ma
     }
   }
 
-  claim if succeeds {
-    every _, report in standing { batch.returns.has(report.return_id) }
-  }
+  claim succeeds
+    == ((every _, report in standing { rules.has_return_and_line(batch, report) })
+      and standing.keys().sum(id => cents_in(amounts, id)) <= Int.max_value())
 
   var cases = Map<Text, CaseFile>()
   for id, declared in batch.returns { cases[id] = CaseFile { declared } }
 
   var total: Money = 0  // No later sum is larger than this one.
   for id, report in standing {
+    invariant total.units
+      == standing.keys()[..standing.size - _rest.size()].sum(done => cents_in(amounts, done))
     invariant cases.keys() == batch.returns.keys()
     invariant every return_id, case in cases {
       identical(case.declared, batch.returns[return_id])

@@ -1,5 +1,5 @@
 // Removes documented double reporting. Reports that merely look alike are never merged.
-import ./input { Duplicate, Report, Reports }
+import ./input { Duplicate, Report, Reports, is_keyed_by_id }
 import ./links { has_circle }
 import ./money { Amount, show }
 
@@ -7,8 +7,29 @@ pub spec fn cents_removed(duplicates: [Duplicate], id: Str) -> Int {
   duplicates.sum(duplicate => if duplicate.report == id { duplicate.amount.units } else { 0 })
 }
 
+pub spec fn cents_left(standing: Reports, duplicates: [Duplicate], id: Str) -> Int {
+  if standing.get(id) is some(report) {
+    report.amount.units - cents_removed(duplicates, id)
+  } else {
+    0
+  }
+}
+
+// No more is removed than a report has, and a payment that was reported twice still counts, in
+// another report of the same return.
+pub spec fn are_valid(standing: Reports, duplicates: [Duplicate]) -> Bool {
+  are_valid_pairs(standing, duplicates)
+    and not has_circle(duplicates)
+    and every duplicate in duplicates {
+      cents_left(standing, duplicates, duplicate.report) >= 0
+        and cents_left(standing, duplicates, duplicate.also_in) >= duplicate.amount.units
+    }
+}
+
 // Returns what's left of each standing report, by its id.
 pub fn effective_amounts(standing: Reports, duplicates: [Duplicate]) -> Map<Text, Amount> {
+  proved require is_keyed_by_id(standing)
+  claim succeeds == are_valid(standing, duplicates)
   claim if succeeds {
     every id, report in standing {
       result.get(id) is some(left)
@@ -25,8 +46,6 @@ pub fn effective_amounts(standing: Reports, duplicates: [Duplicate]) -> Map<Text
     }
   }
 
-  claim if succeeds { not has_circle(duplicates) }
-
   check_pairs(standing, duplicates)
 
   var amounts = Map<Text, Amount>()
@@ -37,6 +56,8 @@ pub fn effective_amounts(standing: Reports, duplicates: [Duplicate]) -> Map<Text
         and left.units == report.amount.units - cents_removed(duplicates[..at], id)
     }
 
+    prove cents_removed(duplicates[..at], duplicate.report) + duplicate.amount.units
+      <= cents_removed(duplicates, duplicate.report)
     left = amounts[duplicate.report]
     amounts[duplicate.report] = Amount.of(left - duplicate.amount)
       else fail duplicate.refusal("{duplicate.report} has only {show(left)} left to remove")
@@ -64,13 +85,31 @@ pub spec fn is_valid_pair(standing: Reports, duplicate: Duplicate) -> Bool {
 }
 
 // A pair has one row, or an overlap that both payers documented would be removed twice.
-fn check_pairs(standing: Reports, duplicates: [Duplicate]) {
-  claim if succeeds {
-    every duplicate in duplicates { is_valid_pair(standing, duplicate) }
+pub spec fn are_valid_pairs(standing: Reports, duplicates: [Duplicate]) -> Bool {
+  every at, duplicate in duplicates {
+    is_valid_pair(standing, duplicate) and every earlier in duplicates[..at] {
+      not is_between(earlier, duplicate.report, duplicate.also_in)
+    }
   }
+}
+
+pub spec fn is_between(duplicate: Duplicate, one: Str, other: Str) -> Bool {
+  (duplicate.report == one and duplicate.also_in == other)
+    or (duplicate.report == other and duplicate.also_in == one)
+}
+
+fn check_pairs(standing: Reports, duplicates: [Duplicate]) {
+  proved require is_keyed_by_id(standing)
+  claim succeeds == are_valid_pairs(standing, duplicates)
 
   var pairs = Set<(Text, Text)>()
-  for duplicate in duplicates {
+  for at, duplicate in duplicates {
+    invariant are_valid_pairs(standing, duplicates[..at])
+    invariant every earlier in duplicates[..at] { pairs.has((earlier.report, earlier.also_in)) }
+    invariant every pair in pairs {
+      any earlier in duplicates[..at] { earlier.report == pair.0 and earlier.also_in == pair.1 }
+    }
+
     one = named_report(standing, duplicate, duplicate.report)
     other = named_report(standing, duplicate, duplicate.also_in)
     if duplicate.report == duplicate.also_in {

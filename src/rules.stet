@@ -1,12 +1,23 @@
 // The rules of NOTES.md, said of an audit as it's printed. Nothing here is run.
 import ./corrections { is_corrected }
-import ./duplicates { cents_removed }
+import ./duplicates { cents_left, cents_removed }
 import ./findings { Audit, Finding, PlacedReport, Shortfall }
-import ./input { Batch }
+import ./input { Batch, Report, Reports }
 import ./money { Amount }
 import ./permitted { Table }
 import ./placement { Filing, Income, Share, is_permitted }
 import ./shortfall { cents_uncovered }
+
+// Each standing report has a return and a permitted line, and their total can be counted.
+pub spec fn can_be_audited(batch: Batch, standing: Reports) -> Bool {
+  duplicates.are_valid(standing, batch.duplicates)
+    and (every _, report in standing { has_return_and_line(batch, report) })
+    and standing.keys().sum(id => cents_left(standing, batch.duplicates, id)) <= Int.max_value()
+}
+
+pub spec fn has_return_and_line(batch: Batch, report: Report) -> Bool {
+  batch.returns.has(report.return_id) and batch.office.lines_for(report.category).size > 0
+}
 
 // Each return has one finding, in the order of the file, and no standing report is left out.
 pub spec fn is_right_audit(batch: Batch, outcome: Audit) -> Bool {

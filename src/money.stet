@@ -25,3 +25,9 @@ test "an amount is never rounded or guessed at" {
 }
 
 expect show(1234567.5) == "1,234,567.50"
+
+test "any amount is read back as it's shown, with a comma for each three digits" (amount: Amount) {
+  (dollars, cents) = (amount.units / 100, amount.units % 100)
+  expect parse("{dollars}.{cents.zero_pad(2)}") == amount
+  expect show(amount) == "{dollars.with_commas()}.{cents.zero_pad(2)}"
+}

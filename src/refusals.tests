@@ -1,0 +1,219 @@
+// Edits a valid batch at random, and compares what's refused with a model that's written from
+// NOTES.md. The model reads the cells itself, and shares no code with the program.
+import ./audit
+import ./findings { Audit }
+import ./input
+import ./refusal { InputFile, Refusal }
+
+// The rows of each file, in the order of InputFile.
+type Row = List<Text>
+type Files = List<List<Row>>
+
+fn rows_of(text: Str) -> List<Row> {
+  text.words().map(row => row.split(',').map(cell => Text(cell)))
+}
+
+fn valid_files() -> Files {
+  [
+    rows_of("fees,business card,business card,other"),
+    rows_of("ann,business,2 ann,other,1 bo,business,1"),
+    rows_of("A,ann,Acme,fees,3, B,ann,Acme,card,2, C,ann,Acme,card,3,D")
+      + rows_of("D,bo,Acme,fees,1, E,bo,Acme,fees,1, F,ann,Acme,fees,2,"),
+    rows_of("A,B,1,letter C,A,1,letter F,A,1,invoice"),
+  ]
+}
+
+table header(file: InputFile) -> Str {
+  :permitted  => "category,line"
+  :returns    => "return,line,amount"
+  :reports    => "report,return,payer,category,amount,corrects"
+  :duplicates => "report,also_in,amount,document"
+}
+
+const largest = "92233720368547758.07"
+
+// What an edit may put in a column.
+fn choices(column: Str) -> List<Text> {
+  match column {
+    "category" => ["fees", "card", "rent", ""]
+    "line" => ["business", "other", "gifts", ""]
+    "return" => ["ann", "bo", "cy", ""]
+    "payer" => ["Acme", ""]
+    "amount" => ["1", "0", "2", "3", largest, "-1", "0.001", ""]
+    "document" => ["letter", "invoice", ""]
+    else => ["C", "B", "A", "D", "E", "F", "G", ""]
+  }
+}
+
+fn cents(amount: Str) -> i128? {
+  if amount == largest { return Int.max_value() }
+  i128(try amount.parse_digits(10)) * 100
+}
+
+// The numbers wrap around. An edit that's made `on_copy` leaves the row, and adds the edited one.
+data Edit { file: InputFile, row: u8, column: u8, choice: u8, on_copy: Bool }
+
+fn apply(edit files: Files, change: Edit) {
+  edit rows = files[Int(change.file)]
+  var at = Int(change.row) % rows.size
+  if change.on_copy {
+    rows.push(rows[at])
+    at = rows.size - 1
+  }
+
+  columns = header(change.file).split(',').list()
+  column = Int(change.column) % columns.size
+  cells = choices(columns[column])
+  rows[at][column] = cells[Int(change.choice) % cells.size]
+}
+
+// A file, and a row's number in it. The header is row 1.
+type Fault = (InputFile, Int)
+
+fn faults_in(files: Files, file: InputFile, is_faulty: fn(Row, [Row]) -> Bool) -> List<Fault> {
+  var faults = List<Fault>()
+  rows = files[Int(file)]
+  for at, row in rows {
+    if is_faulty(row, rows[..at]) { faults.push((file, at + 2)) }
+  }
+
+  faults
+}
+
+fn unreadable_rows(files: Files) -> List<Fault> {
+  faults_in(files, :permitted, (row, _) => row.has(""))
+    + faults_in(files, :returns, (row, earlier) => {
+      row.has("") or cents(row[2]) is none or earlier.any(other => other[..2] == row[..2])
+    })
+    + faults_in(files, :reports, (row, earlier) => {
+      row[..5].has("") or cents(row[4]) is none or earlier.any(other => other[0] == row[0])
+    })
+    + faults_in(files, :duplicates, (row, _) => row.has("") or cents(row[2]) is none)
+}
+
+fn bad_corrections(files: Files) -> List<Fault> {
+  reports = files[2]
+  faults_in(files, :reports, (row, earlier) => {
+    if row[5].is_empty() { return false }
+    var original = row[5]
+    for _ in reports {
+      if original == row[0] { return true }
+      original = (reports.first_where(other => other[0] == original) else break)[5]
+    }
+
+    not reports.any(other => other[0] == row[5]) or earlier.any(other => other[5] == row[5])
+  })
+}
+
+fn standing_report(files: Files, id: Str) -> Row? {
+  if files[2].any(row => row[5] == id) { return none }
+  files[2].first_where(row => row[0] == id)
+}
+
+fn cents_left(files: Files, report: Row) -> i128 {
+  var left = cents(report[4]) else panic("it's readable")
+  for row in files[3] {
+    if row[0] == report[0] { left -= cents(row[2]) else panic("it's readable") }
+  }
+
+  left
+}
+
+fn are_linked(rows: [Row], from: Str, to: Str) -> Bool {
+  var reached: List<Text> = [from]
+  for _ in rows {
+    for row in rows {
+      if reached.has(row[0]) or reached.has(row[1]) { reached.extend(row[..2]) }
+    }
+  }
+
+  reached.has(to)
+}
+
+fn bad_duplicates(files: Files) -> List<Fault> {
+  faults_in(files, :duplicates, (row, earlier) => {
+    report = standing_report(files, row[0]) else return true
+    keeper = standing_report(files, row[1]) else return true
+    report == keeper
+      or report[1] != keeper[1]
+      or earlier.any(other => other[..2].sorted() == row[..2].sorted())
+      or cents_left(files, report) < 0
+      or cents_left(files, keeper) < (cents(row[2]) else panic("it's readable"))
+      or are_linked(earlier.filter(other => other[3] == row[3]), row[0], row[1])
+  })
+}
+
+fn total_cents(files: Files, reports: [Row]) -> i128 {
+  var total: i128 = 0
+  for row in reports {
+    if standing_report(files, row[0]) is not none { total += cents_left(files, row) }
+  }
+
+  total
+}
+
+fn gaps(files: Files) -> List<Fault> {
+  faults_in(files, :reports, (row, earlier) => {
+    if standing_report(files, row[0]) is none { return false }
+    not files[1].any(declared => declared[0] == row[1])
+      or not files[0].any(permit => permit[0] == row[3])
+      or total_cents(files, earlier) + cents_left(files, row) > Int.max_value()
+  })
+}
+
+// Each kind of fault is only defined once there's none of the kinds before it.
+fn faults(files: Files) -> List<Fault> {
+  var found = unreadable_rows(files)
+  if found.is_empty() { found = bad_corrections(files) }
+  if found.is_empty() { found = bad_duplicates(files) }
+  if found.is_empty() { found = gaps(files) }
+  found
+}
+
+fn audit_of(files: Files) -> Audit {
+  texts = InputFile.all.map(file => {
+    "{header(file)}\n" + files[Int(file)].map(row => row.join(",")).join("\n")
+  })
+
+  audit.audit(input.Batch {
+    office: input.read_table(texts[0]),
+    returns: input.read_returns(texts[1]),
+    reports: input.read_reports(texts[2]),
+    duplicates: input.read_duplicates(texts[3]),
+  })
+}
+
+fn check_edits(changes: [Edit]) {
+  var files = valid_files()
+  for change in changes { apply(edit files, change) }
+
+  outcome = audit_of(files) catch refusal {
+    expect faults(files).has((refusal.file, refusal.row))
+    return
+  }
+
+  expect faults(files).is_empty()
+  expect outcome.totals.effective.units == total_cents(files, files[2])
+}
+
+type Edits = List<Edit> where it.size <= 4
+
+test "a batch is refused just if it breaks a rule, and at a row that does" (changes: Edits) {
+  check_edits(changes)
+}
+
+test "every edit of one cell is refused or accepted as the model says" {
+  for file in InputFile.all {
+    for row in 0..valid_files()[Int(file)].size {
+      for column, name in header(file).split(',').list() {
+        for choice in 0..choices(name).size {
+          for on_copy in [false, true] {
+            check_edits([
+              Edit { file, row: u8(row), column: u8(column), choice: u8(choice), on_copy },
+            ])
+          }
+        }
+      }
+    }
+  }
+}

@@ -1,5 +1,7 @@
 // These tests run the real main on a simulated machine.
 import server/scenarios { CommandResult, run_command, start_command, write_file }
+import ./model { Cents, Event, LineSet }
+import ./wording
 
 const example: [(Str, [u8])] = embed "../example/"
 const example_output: Str = embed "../test/example.out"
@@ -59,6 +61,30 @@ test "--json prints the findings for other programs" with scenarios {
       + `"excess":2.50}]}]}`
       + "\n"
     expect run_command("{arguments} --json") == CommandResult { exit_code: 1, stdout }
+  })
+}
+
+test "the JSON matches the model, and the text and the exit code say the same" (
+  permits: [LineSet; 3],
+  declared: [[Cents; 4]; 2],
+  events: List<Event>,
+) with scenarios {
+  year = model.year_of(events)
+  files = model.files_of(permits, declared, year)
+  with_example(() => {
+    write_file("permitted.csv", files.permitted)
+    write_file("returns.csv", files.returns)
+    write_file("reports.csv", files.reports)
+    write_file("duplicates.csv", files.duplicates)
+
+    as_json = run_command("{all_arguments} --json")
+    outcome = json.decode<Audit>(as_json.stdout) catch e { panic("it prints JSON: {e}") }
+    model.check_audit(outcome, permits, declared, year)
+
+    as_text = run_command(all_arguments)
+    expect wording.single_spaced(as_text.stdout) == wording.lines_of(outcome)
+    expect as_text.exit_code == as_json.exit_code
+    expect as_text.exit_code == if outcome.totals.uncovered > 0 { 1 } else { 0 }
   })
 }
 

@@ -1,33 +1,39 @@
 // Compares a whole audit, from the CSV files on, with a model that's written from SPEC.md. The
 // model plays a year of events in order, and finds the shortfall by trying every set of lines.
 import ./audit
-import ./findings { Audit, Finding }
+import ./findings { Audit, Finding, Removal, ReplacedReport }
 import ./input
+import ./money { Amount }
 
-type Filer = Int where 0 <= it < 2
-type Category = Int where 0 <= it < 3
-type Cents = Int where 0 <= it <= 40
-type LineSet = Int where 1 <= it < 16  // A bit for each of four lines.
+pub type Filer = Int where 0 <= it < 2
+pub type Category = Int where 0 <= it < 3
+pub type Cents = Int where 0 <= it <= 40
+pub type LineSet = Int where 1 <= it < 16  // A bit for each of four lines.
 
-data Payment { filer: Filer, category: Category, cents: Cents }
+pub data Payment { filer: Filer, category: Category, cents: Cents }
 
 // A u8 picks one of the reports that stand at the time.
-type Event = report(Payment) | correct(u8, Payment) | report_again(u8, Payment)
+pub type Event = report(Payment) | correct(u8, Payment) | report_again(u8, Payment)
 
 // `is_documented` is whether a row of the duplicates file names the report.
-data Entry { id: Text, payment: Payment, is_documented: Bool = false }
+pub data Entry { id: Text, payment: Payment, is_documented: Bool = false }
 
-// `entries` are the reports that stand, with just the money that counts.
-data Year {
+// `entries` are the reports that stand, with just the money that counts. `replaced` and `removed`
+// have the filer whose finding should list each.
+pub data Year {
   entries: List<Entry> = [],
+  replaced: List<(Filer, ReplacedReport)> = [],
+  removed: List<(Filer, Removal)> = [],
   report_rows: List<Text> = [],
   duplicate_rows: List<Text> = [],
 }
 
 fn dollars(cents: Int) -> Text { "{cents / 100}.{(cents % 100).zero_pad(2)}" }
 
+fn Year.next_id(self) -> Text { "R{@report_rows.size}" }
+
 fn Year.file(edit self, payment: Payment, repeated_cents: Int = 0, corrects: Str = "") {
-  id = "R{@report_rows.size}"
+  id = @next_id()
   amount = dollars(payment.cents + repeated_cents)
   @report_rows.push("{id},f{payment.filer},Acme,c{payment.category},{amount},{corrects}")
   @entries.push(Entry { id, payment, is_documented: repeated_cents > 0 })
@@ -39,7 +45,19 @@ fn Year.play(edit self, event: Event) {
     :correct(pick, payment) => {
       if @entries.is_empty() { return }
       at = Int(pick) % @entries.size
-      if not @entries[at].is_documented { @file(payment, corrects: @entries.remove(at).id) }
+      if @entries[at].is_documented { return }
+      original = @entries.remove(at)
+      @replaced.push(
+        (
+          original.payment.filer,
+          ReplacedReport {
+            id: original.id,
+            amount: Amount.units(original.payment.cents),
+            corrected_by: @next_id(),
+          },
+        )
+      )
+      @file(payment, corrects: original.id)
     }
     :report_again(pick, payment) => {
       if @entries.is_empty() { return }
@@ -48,17 +66,36 @@ fn Year.play(edit self, event: Event) {
       repeated = min(first.payment.cents, Int(pick))
       if repeated == 0 { return }
       @entries[at].is_documented = true
-      @duplicate_rows.push("R{@report_rows.size},{first.id},{dollars(repeated)},letter")
+      @duplicate_rows.push("{@next_id()},{first.id},{dollars(repeated)},letter")
+      @removed.push(
+        (
+          first.payment.filer,
+          Removal {
+            report: @next_id(),
+            amount: Amount.units(repeated),
+            also_in: first.id,
+            document: "letter",
+          },
+        )
+      )
       @file(Payment { ..payment, filer: first.payment.filer }, repeated)
     }
   }
+}
+
+pub fn year_of(events: [Event]) -> Year {
+  var year = Year {}
+  for event in events { year.play(event) }
+  year
 }
 
 fn has_line(set: Int, line: Int) -> Bool { ((set >> line) & 1) == 1 }
 
 fn csv_of(header: Str, rows: [Text]) -> Text { "{header}\n{rows.join("\n")}" }
 
-fn audit_of(permits: [LineSet], declared: [[Cents; 4]], year: Year) -> Audit {
+pub data Files { permitted: Text, returns: Text, reports: Text, duplicates: Text }
+
+pub fn files_of(permits: [LineSet], declared: [[Cents; 4]], year: Year) -> Files {
   var table_rows = List<Text>(), return_rows = List<Text>()
   for line in 0..4 {
     for category, set in permits {
@@ -68,15 +105,20 @@ fn audit_of(permits: [LineSet], declared: [[Cents; 4]], year: Year) -> Audit {
     for filer, amounts in declared { return_rows.push("f{filer},{line},{dollars(amounts[line])}") }
   }
 
+  Files {
+    permitted: csv_of("category,line", table_rows),
+    returns: csv_of("return,line,amount", return_rows),
+    reports: csv_of("report,return,payer,category,amount,corrects", year.report_rows),
+    duplicates: csv_of("report,also_in,amount,document", year.duplicate_rows),
+  }
+}
+
+fn audit_of(files: Files) -> Audit {
   audit.audit(input.Batch {
-    office: input.read_table(csv_of("category,line", table_rows)),
-    returns: input.read_returns(csv_of("return,line,amount", return_rows)),
-    reports: input.read_reports(
-      csv_of("report,return,payer,category,amount,corrects", year.report_rows)
-    ),
-    duplicates: input.read_duplicates(
-      csv_of("report,also_in,amount,document", year.duplicate_rows)
-    ),
+    office: input.read_table(files.permitted),
+    returns: input.read_returns(files.returns),
+    reports: input.read_reports(files.reports),
+    duplicates: input.read_duplicates(files.duplicates),
   })
 }
 
@@ -107,6 +149,7 @@ fn check_finding(finding: Finding, permits: [LineSet], declared: [Cents], entrie
   for entry in entries {
     report = finding.reports.first_where(report => report.id == entry.id) else panic("it stands")
     expect report.effective.units == entry.payment.cents
+    expect report.payer == "Acme" and report.category == "c{entry.payment.category}"
     expect report.placed.sum(portion => portion.amount) + report.uncovered == report.effective
     for portion in report.placed {
       line = portion.line.to_int() else panic("lines are named by number")
@@ -131,22 +174,33 @@ fn check_finding(finding: Finding, permits: [LineSet], declared: [Cents], entrie
   }
 }
 
+pub fn check_audit(outcome: Audit, permits: [LineSet], declared: [[Cents; 4]], year: Year) {
+  expect outcome.returns.map(finding => finding.id) == ["f0", "f1"]
+  for filer, finding in outcome.returns {
+    entries = year.entries.filter(entry => entry.payment.filer == filer)
+    check_finding(finding, permits, declared[filer], entries)
+    expect finding.replaced.sorted_by(report => report.id[..])
+      == items_of(filer, year.replaced).sorted_by(report => report.id[..])
+    expect finding.removed.sorted_by(removal => removal.report[..])
+      == items_of(filer, year.removed).sorted_by(removal => removal.report[..])
+  }
+}
+
+fn items_of<T: Copy>(filer: Int, items: [(Filer, T)]) -> List<T> {
+  items.filter(item => item.0 == filer).map(item => item.1)
+}
+
 test "an audit matches the model, whichever way round the rows are" (
   permits: [LineSet; 3],
   declared: [[Cents; 4]; 2],
   events: List<Event>,
   is_reversed: Bool,
 ) {
-  var year = Year {}
-  for event in events { year.play(event) }
+  var year = year_of(events)
   if is_reversed {
     year.report_rows.reverse()
     year.duplicate_rows.reverse()
   }
 
-  outcome = audit_of(permits, declared, year)
-  for filer, amounts in declared {
-    entries = year.entries.filter(entry => entry.payment.filer == filer)
-    check_finding(outcome.returns[filer], permits, amounts, entries)
-  }
+  check_audit(audit_of(files_of(permits, declared, year)), permits, declared, year)
 }

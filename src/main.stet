@@ -64,7 +64,22 @@ fn report_error(exit_code: u8, message: Str) -> u8 {
   io.report(exit_code, "coverage: {system.unquoted_line(message)}")
 }
 
+fn exit_code_for(outcome: Audit) -> u8 {
+  claim result == if any finding in outcome.returns { finding.shortfalls.size > 0 } { 1 } else { 0 }
+
+  if outcome.flagged_count() > 0 { exit_flagged } else { exit_covered }
+}
+
 fn main() -> u8 {
+  // What's printed is the audit of the files that were read, with nothing changed on the way.
+  claim before audit.audit(batch) {
+    any read_batch(_) returned given { identical(batch, given) }
+  }
+
+  claim before print_audit(printed, _) {
+    any audit.audit(_) returned found { printed == found }
+  }
+
   options = cli.read<Options>("coverage", reject_repeats: true) catch e { return cli.report(e) }
   outcome = audit.audit(read_batch(options)) catch e {
     return report_error(exit_bad_input, match e {
@@ -77,5 +92,5 @@ fn main() -> u8 {
     return report_error(exit_output_lost, "the output is incomplete: {e}")
   }
 
-  if outcome.flagged_count() > 0 { exit_flagged } else { exit_covered }
+  exit_code_for(outcome)
 }

@@ -1,8 +1,15 @@
 // The audit office's table of the lines on which each category of report may appear.
 
 pub type Table { lines: Map<Text, List<Text>>, all_lines: Set<Text> }
+  claim every line: Text {
+    @all_lines.has(line) == any _, permitted in @lines { permitted.has(line) }
+  }
 
-pub fn Table.new() -> Table { Table { lines: Map(), all_lines: Set() } }
+pub fn Table.new() -> Table {
+  claim every category: Text { result.lines_for(category).is_empty() }
+
+  Table { lines: Map(), all_lines: Set() }
+}
 
 pub fn Table.permit(edit self, category: Str, line: Str) {
   claim every other_category: Text {

@@ -84,6 +84,16 @@ def long_chains(count):
           reports=reports)
 
 
+def many_groups(count):
+    """Each report repeats a dollar of the one before, and is a cent short on its own line."""
+    check("many groups", count,
+          permitted=[(n, n) for n in range(count)],
+          returns=[("ann", n, "1.99" if n == 0 else "0.99") for n in range(count)],
+          reports=[(n, "ann", "Acme", n, 2, "") for n in range(count)],
+          duplicates=[(n, n - 1, 1, "letter") for n in reversed(range(1, count))])
+
+
 many_returns(30_000 * SCALE)
 one_large_return(100_000 * SCALE)
 long_chains(50_000 * SCALE)
+many_groups(50_000 * SCALE)

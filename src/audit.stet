@@ -26,6 +26,8 @@ data CaseFile {
 pub fn audit(batch: Batch) -> Audit {
   proved require is_keyed_by_id(batch.reports)
   claim if succeeds { rules.is_right_audit(batch, result) }
+
+  // Exactly which batches are refused. The claim on `standing` says which corrections are.
   claim if corrections.standing(batch.reports) returns kept {
     succeeds == rules.can_be_audited(batch, kept)
   } else {
@@ -63,38 +65,6 @@ pub fn audit(batch: Batch) -> Audit {
   }
 
   Audit { totals, returns: findings }
-}
-
-spec fn holds_reports_of(
-  return_id: Str,
-  standing: Reports,
-  amounts: Map<Text, Amount>,
-  reports: [Report],
-) -> Bool {
-  reports.all_distinct(report => report.id)
-    and (every report in reports { is_effective_report(return_id, standing, amounts, report) })
-    and every id, filed in standing {
-      if filed.return_id == return_id {
-        any report in reports { report.id == id }
-      }
-    }
-}
-
-spec fn is_effective_report(
-  return_id: Str,
-  standing: Reports,
-  amounts: Map<Text, Amount>,
-  report: Report,
-) -> Bool {
-  standing.get(report.id) is some(filed)
-    and filed.return_id == return_id
-    and report.payer == filed.payer
-    and report.category == filed.category
-    and amounts.get(report.id) == report.amount
-}
-
-spec fn cents_in(amounts: Map<Text, Amount>, id: Str) -> Int {
-  if amounts.get(id) is some(amount) { amount.units } else { 0 }
 }
 
 // Sorts the reports by return. A gap in the office's own files is refused here, so that it can't
@@ -149,14 +119,7 @@ fn case_files(batch: Batch, standing: Reports, amounts: Map<Text, Amount>) -> Ma
   cases
 }
 
-spec fn have_same_filings(a: Map<Text, CaseFile>, b: Map<Text, CaseFile>) -> Bool {
-  a.keys() == b.keys() and every id, case in a {
-    b.get(id) is some(other)
-      and identical(case.declared, other.declared)
-      and case.reports == other.reports
-  }
-}
-
+// This and `note_removed` only add to what a finding explains, and change no figure.
 fn note_replaced(edit cases: Map<Text, CaseFile>, reports: Reports) {
   claim have_same_filings(cases, old cases)
 
@@ -238,13 +201,6 @@ fn audit_return(office: Table, id: Str, case: CaseFile) -> Finding {
   }
 
   finding
-}
-
-spec fn is_row_for(report: Report, row: PlacedReport) -> Bool {
-  row.id == report.id
-    and row.payer == report.payer
-    and row.category == report.category
-    and row.effective == report.amount
 }
 
 fn placed_reports(reports: [Report], placement: Placement) -> List<PlacedReport> {

@@ -103,6 +103,7 @@ spec fn is_in_no_circle(reports: Reports, id: Str) -> Bool {
   every ids: List<Text> { not (is_circle(reports, ids) and ids.has(id)) }
 }
 
+// Returns the reports that a standing one replaces, directly or through earlier corrections.
 fn superseded_ids(reports: Reports, kept: Reports) -> Set<Text> {
   proved require has_own_originals(reports)
   proved require every id, report in kept {
@@ -118,7 +119,6 @@ fn superseded_ids(reports: Reports, kept: Reports) -> Set<Text> {
 
   var superseded = Set<Text>()
   for _, report in kept {
-    invariant every id in superseded { is_in_no_circle(reports, id) }
     invariant every id, later in reports {
       if ((kept.has(id) and not _rest.has(id)) or superseded.has(id))
           and later.corrects is some(original) {
@@ -130,7 +130,6 @@ fn superseded_ids(reports: Reports, kept: Reports) -> Set<Text> {
     spec before = superseded
     while earlier is some(id) {
       invariant if earlier is some(next) { is_in_no_circle(reports, next) }
-      invariant every done in superseded { is_in_no_circle(reports, done) }
       invariant every done in before { superseded.has(done) }
       invariant if report.corrects is some(original) {
         superseded.has(original) or earlier == original

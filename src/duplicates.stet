@@ -15,8 +15,7 @@ pub spec fn cents_left(standing: Reports, duplicates: [Duplicate], id: Str) -> I
   }
 }
 
-// No more is removed than a report has, and a payment that was reported twice still counts, in
-// another report of the same return.
+// The rows that are accepted. None removes more than its report has, or than `also_in` keeps.
 pub spec fn are_valid(standing: Reports, duplicates: [Duplicate]) -> Bool {
   are_valid_pairs(standing, duplicates)
     and not has_circle(duplicates)

@@ -27,7 +27,7 @@ test "a payment that was reported three times counts once" {
   expect amounts_after(["B,A,100", "C,A,100"]) == [100, 0, 200, 100]
 }
 
-test "a payment can't be removed from every report that has it" {
+test "a report that's left with nothing can't keep a payment" {
   message = "B keeps only 0.00, so it can't hold this payment"
   expect amounts_after(["A,B,100", "B,C,100", "C,A,100"]) fails Refusal {
     file: :duplicates,

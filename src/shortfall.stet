@@ -92,7 +92,6 @@ pub fn has_overlap(groups: [Group]) -> Bool {
 
   var reports = Set<Size>(), lines = Set<Text>()
   for at, group in groups {
-    invariant are_apart(groups[..at])
     invariant every earlier in groups[..at] {
       (every report in earlier.reports { reports.has(report) })
         and every line in earlier.lines { lines.has(line) }

@@ -1,6 +1,53 @@
-// Lemmas that carry what's known of a Fit, whose reports are indexes, over to a Finding, whose
-// reports have ids.
+// The terms and lemmas that carry a batch's reports through the case files to the findings, and
+// what's known of a Fit, whose reports are indexes, over to a Finding, whose reports have ids.
 part of audit
+
+spec fn holds_reports_of(
+  return_id: Str,
+  standing: Reports,
+  amounts: Map<Text, Amount>,
+  reports: [Report],
+) -> Bool {
+  reports.all_distinct(report => report.id)
+    and (every report in reports { is_effective_report(return_id, standing, amounts, report) })
+    and every id, filed in standing {
+      if filed.return_id == return_id {
+        any report in reports { report.id == id }
+      }
+    }
+}
+
+spec fn is_effective_report(
+  return_id: Str,
+  standing: Reports,
+  amounts: Map<Text, Amount>,
+  report: Report,
+) -> Bool {
+  standing.get(report.id) is some(filed)
+    and filed.return_id == return_id
+    and report.payer == filed.payer
+    and report.category == filed.category
+    and amounts.get(report.id) == report.amount
+}
+
+spec fn cents_in(amounts: Map<Text, Amount>, id: Str) -> Int {
+  if amounts.get(id) is some(amount) { amount.units } else { 0 }
+}
+
+spec fn have_same_filings(a: Map<Text, CaseFile>, b: Map<Text, CaseFile>) -> Bool {
+  a.keys() == b.keys() and every id, case in a {
+    b.get(id) is some(other)
+      and identical(case.declared, other.declared)
+      and case.reports == other.reports
+  }
+}
+
+spec fn is_row_for(report: Report, row: PlacedReport) -> Bool {
+  row.id == report.id
+    and row.payer == report.payer
+    and row.category == report.category
+    and row.effective == report.amount
+}
 
 spec fn are_rows_of(filing: Filing, rows: [PlacedReport]) -> Bool {
   rows.size == filing.reports.size and rows.all_distinct(row => row.id) and every at, row in rows {

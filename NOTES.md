@@ -28,7 +28,7 @@ SPEC.md is silent on these. Each says what the program does until the owner deci
 3. Nobody is flagged for a shortfall that some permitted placement would remove, or for a cent more
    than the best placement leaves.
 4. A group that's shown as evidence really does exceed all the lines available to it, by the amount
-   shown.
+   shown. It lists just those lines, and shares no report or line with another group.
 5. A corrected report completely replaces its original.
 6. Only documented double reporting is removed, and the payment still counts once.
 

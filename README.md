@@ -68,20 +68,46 @@ Each is CSV in UTF-8, with a header. Amounts are written as 1200 or 1200.50.
 Files that contradict each other are refused, with the file and row. NOTES.md has those rules.
 
 ## How sure it is
-**Proved,** for any input that isn't refused:
-- A corrected report is dropped whole, and every other report is left as it was filed.
-- A report loses exactly the double reporting that's documented against it. The report that's said
-  to keep the payment is another one on the same return, and has at least that much left.
+The proofs run from the rows that were read to the findings that are handed to the printer.
+src/rules.stet states what they say of an audit.
+
+**Proved:**
+- Each return has one finding, which lists each standing report of that return once, and no other.
+  A corrected report is dropped whole.
+- A report counts for what was filed, less exactly the double reporting that's documented against
+  it. The report that's said to keep the payment is another one on the same return, and has at least
+  that much left.
+- The rows that cite one document never remove a payment as many times as it was reported.
+- Once its rows are read, a batch is refused if it breaks one of NOTES.md's rules on corrections,
+  double reporting, missing returns, unknown categories or the largest total, and for no other
+  reason.
+
+**Where the proof stops:** the files don't say which payment a row of double reporting is about, so
+it isn't proved that every payment still counts once. Take three reports of 200, and the rows
+A,B,100 and B,C,100 and C,A,100. With one document they're refused. If one row cites another document,
+they're accepted and leave 300. If it was really one payment, 400 was paid, and the program can't
+tell. Nor can it tell whether a row names the right report.
 
 **Checked on every run.** The search for a placement isn't proved. Its answer goes through a check,
-and the program stops without any findings if that fails. It's proved that in an answer that passes:
-- What's placed of each report and what's uncovered add up to its effective amount, to the cent.
-- Money is only on permitted lines, and no line absorbs more than was declared.
-- No permitted placement leaves less uncovered, so a return that could be covered is never flagged.
-- Each group exceeds all the lines that its reports may use, and the groups' shortfalls add up to
-  what's uncovered.
+and the program stops without any findings if that fails. It's proved that in the findings from an
+answer that passes:
+- What's placed of each report and what's uncovered add up to its effective amount, to the cent. The
+  totals of each return and of the batch are the sums of those figures.
+- Money is only on permitted lines, no line absorbs more than was declared, and each line is shown
+  with what was put on it.
+- No permitted placement leaves less uncovered, and a return is flagged just if something is
+  uncovered. So a return that could be covered is never flagged.
+- Each group lists exactly the lines that its reports may use, once each, and exceeds them by the
+  amount shown. No two groups share a report or a line, and their shortfalls add up to what's
+  uncovered.
 
-**Only tested:** that the search always passes the check, that groups don't overlap or include a
-report needlessly, reading the files, which input is refused, sorting reports by return, and turning
-the answer into the printed findings. The tests compare whole audits with a brute-force model, and
-run large batches through the built program.
+**Only tested:**
+- That the program finishes without a panic, which includes the search passing its check.
+- That a group has no report needlessly, and that unrelated shortfalls are shown apart.
+- Reading the CSV files, which rows are unreadable, and the file, row and words of a refusal.
+- A finding's lists of replaced reports and of removals.
+- Writing the findings as text or JSON, the exit code, and that a refusal prints nothing else.
+
+The tests run drawn audits through the command, compare its JSON with a brute-force model, and
+compare every word and figure of its text with that JSON. A second model says which of a batch's
+random edits are refused, and at which row. A script runs large batches through the built program.

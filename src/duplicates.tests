@@ -66,6 +66,14 @@ test "one document can cover a chain, and a circle of different payments needs a
   expect amounts_of_200_after(["A,B,letter", "B,C,letter", "C,A,invoice"]) == [100, 100, 100, 200]
 }
 
+test "a report can't keep different payments that add up to more than it has" {
+  expect amounts_of_200_after(["A,D,invoice1", "B,D,invoice2", "C,D,invoice3"]) fails Refusal {
+    file: :duplicates,
+    row: 4,
+    ..,
+  }
+}
+
 test "a row that contradicts the reports or an earlier row is refused" {
   (row, message) = each(
     ("A,C,60.01", "A has only 60.00 left to remove"),

@@ -1,5 +1,6 @@
 // Removes documented double reporting. Reports that merely look alike are never merged.
 import ./input { Duplicate, Report, Reports, is_keyed_by_id }
+import ./keepers
 import ./links { has_circle }
 import ./money { Amount, show }
 
@@ -42,6 +43,13 @@ pub fn effective_amounts(standing: Reports, duplicates: [Duplicate]) -> Map<Text
       is_valid_pair(standing, duplicate)
         and result.get(duplicate.also_in) is some(kept)
         and kept >= duplicate.amount
+    }
+  }
+
+  // So do all the payments that stay in one report, taken together.
+  claim if succeeds {
+    every id, _ in standing {
+      keepers.has_room(duplicates, id, cents_left(standing, duplicates, id))
     }
   }
 

@@ -119,6 +119,17 @@ fn cents_left(files: Files, report: Row) -> i128 {
   left
 }
 
+// Each document is one payment, which is as large as its largest row.
+fn cents_said_to_stay(rows: [Row], keeper: Str) -> i128 {
+  var total: i128 = 0
+  for _, payment in rows.filter(row => row[1] == keeper).group_by(row => row[3]) {
+    amounts = payment.map(row => cents(row[2]) else panic("it's readable"))
+    total += amounts.max() else panic("a group has a row")
+  }
+
+  total
+}
+
 fn are_linked(rows: [Row], from: Str, to: Str) -> Bool {
   var reached: List<Text> = [from]
   for _ in rows {
@@ -138,7 +149,7 @@ fn bad_duplicates(files: Files) -> List<Fault> {
       or report[1] != keeper[1]
       or earlier.any(other => other[..2].sorted() == row[..2].sorted())
       or cents_left(files, report) < 0
-      or cents_left(files, keeper) < (cents(row[2]) else panic("it's readable"))
+      or cents_left(files, keeper) < cents_said_to_stay(earlier + [row], row[1])
       or are_linked(earlier.filter(other => other[3] == row[3]), row[0], row[1])
   })
 }

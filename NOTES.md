@@ -46,11 +46,14 @@ SPEC.md is silent on these. Each says what the program does until the owner deci
 - A correction may be corrected in its turn, and the order of rows doesn't matter. A missing
   original, two corrections of one report, and a circle of corrections are refused.
 - Double reporting is between two reports of one return, with one row for the pair and a document
-  that isn't blank. It can't remove more than a report has, or more than `also_in` is left with.
-- For a payment in three reports, write two rows that name the same `also_in`. A row is refused if
-  earlier rows with the same document already link its two reports, directly or through others,
-  whichever way they point. If it's about another payment, say which in its document, as in
-  "letter, invoice 17".
+  that isn't blank. It can't remove more than a report has.
+- `also_in` has to be left with enough for all the payments that stay in it. Each document is one
+  payment, as large as its largest row, and different documents add up.
+- For a payment in three reports, write two rows with the same `also_in` and the same document. If
+  it has two letters, name both in each row.
+- A row is refused if earlier rows with the same document already link its two reports, directly or
+  through others, whichever way they point. If it's about another payment, say which in its
+  document, as in "letter, invoice 17".
 - Returns are shown in the order of their file. Where several placements are equally good, the one
   that's shown depends on the order of the rows, but the shortfalls don't.
 - A group has just the reports that some best placement leaves partly uncovered. Groups that have a

@@ -75,8 +75,8 @@ src/rules.stet states what they say of an audit.
 - Each return has one finding, which lists each standing report of that return once, and no other.
   A corrected report is dropped whole.
 - A report counts for what was filed, less exactly the double reporting that's documented against
-  it. The report that's said to keep the payment is another one on the same return, and has at least
-  that much left.
+  it. The report that's said to keep the payment is another one on the same return. It has enough
+  left for all the payments that stay in it, counting each document as one payment.
 - The rows that cite one document never remove a payment as many times as it was reported.
 - Once its rows are read, a batch is refused if it breaks one of NOTES.md's rules on corrections,
   double reporting, missing returns, unknown categories or the largest total, and for no other

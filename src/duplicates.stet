@@ -16,13 +16,15 @@ pub spec fn cents_left(standing: Reports, duplicates: [Duplicate], id: Str) -> I
   }
 }
 
-// The rows that are accepted. None removes more than its report has, or than `also_in` keeps.
+// The rows that are accepted. None removes more than its report has, and `also_in` keeps enough
+// for all the payments that stay in it.
 pub spec fn are_valid(standing: Reports, duplicates: [Duplicate]) -> Bool {
   are_valid_pairs(standing, duplicates)
     and not has_circle(duplicates)
     and every duplicate in duplicates {
       cents_left(standing, duplicates, duplicate.report) >= 0
-        and cents_left(standing, duplicates, duplicate.also_in) >= duplicate.amount.units
+        and cents_left(standing, duplicates, duplicate.also_in)
+          >= keepers.cents_held(duplicates, duplicate.also_in)
     }
 }
 
@@ -71,13 +73,11 @@ pub fn effective_amounts(standing: Reports, duplicates: [Duplicate]) -> Map<Text
   }
 
   // This comes after every removal, since a later row may take the money out of `also_in` too.
-  for duplicate in duplicates {
-    kept = amounts[duplicate.also_in]
-    if kept < duplicate.amount {
-      fail duplicate.refusal(
-        "{duplicate.also_in} keeps only {show(kept)}, so it can't hold this payment"
-      )
-    }
+  keepers.check_room(duplicates, amounts)
+  prove every id, _ in standing {
+    keepers.has_room(duplicates, id, cents_left(standing, duplicates, id))
+  } by {
+    keepers.held_is_enough(duplicates, id)
   }
 
   links.check_no_circle(duplicates)

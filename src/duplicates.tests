@@ -70,8 +70,15 @@ test "a report can't keep different payments that add up to more than it has" {
   expect amounts_of_200_after(["A,D,invoice1", "B,D,invoice2", "C,D,invoice3"]) fails Refusal {
     file: :duplicates,
     row: 4,
-    ..,
+    message: "D keeps only 200.00, so it can't hold this payment and those of other documents."
+      + " Rows about one payment need the same document",
   }
+}
+
+test "a report can be filled by its payments, and rows with one document take room once" {
+  expect amounts_of_200_after(["A,D,invoice1", "B,D,invoice2"]) == [100, 100, 200, 200]
+  expect amounts_of_200_after(["A,D,invoice1", "B,D,invoice2", "C,D,invoice1"])
+    == [100, 100, 100, 200]
 }
 
 test "a row that contradicts the reports or an earlier row is refused" {

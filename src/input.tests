@@ -61,6 +61,14 @@ test "a thousands separator isn't taken for the end of an amount" {
   expect read_returns("return,line,amount\nann,wages,1,200\n") fails Refusal { row: 2, .. }
 }
 
+test "a dot between thousands isn't taken for a decimal point" {
+  expect read_returns("return,line,amount\nann,wages,12.000\n") fails Refusal {
+    file: :returns,
+    row: 2,
+    message: "12.000 isn't an amount, such as 0, 1200 or 1200.50",
+  }
+}
+
 test "double reporting needs its document" {
   expect read_duplicates("report,also_in,amount,document\nA,B,5, ") fails Refusal {
     file: :duplicates,

@@ -31,3 +31,14 @@ test "any amount is read back as it's shown, with a comma for each three digits"
   expect parse("{dollars}.{cents.zero_pad(2)}") == amount
   expect show(amount) == "{dollars.with_commas()}.{cents.zero_pad(2)}"
 }
+
+test "however an amount's thousands are marked, it isn't read as another amount" (
+  thousands: u32,
+  rest: u16,
+) {
+  dollars = Int(thousands) * 1000 + rest % 1000
+  round_dollars = dollars - dollars % each(1, 10, 1000)
+  (separator, point) = each((",", "."), (".", ","), (" ", ","), ("'", "."))
+  text = round_dollars.with_commas().replace(",", separator) + each("", "{point}00")
+  if parse(text) is some(amount) { expect amount.units == round_dollars * 100 }
+}

@@ -38,6 +38,7 @@ SPEC.md is silent on these. Each says what the program does until the owner deci
   match exactly, apart from spaces around them.
 - An amount with a sign, a separator, an exponent or a fraction of a cent is refused, and so is a
   batch whose effective reports add up to more than 2^63 - 1 cents.
+- An amount with three digits after its dot is refused, since 12.000 may mean twelve thousand.
 - A report's id is unique in the whole batch, and a return has each line once.
 - A report whose category isn't in the table is refused. A declared line that isn't in the table
   absorbs nothing, and is marked in the output.

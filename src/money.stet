@@ -6,9 +6,12 @@ pub type Money = Decimal(2)
 pub type Amount = Money where it >= 0
 
 // Reads an amount such as 1200 or 1200.50. An exponent is refused, since 1.23457E+11 is what a
-// spreadsheet leaves after it has dropped digits.
+// spreadsheet leaves after it has dropped digits. So are three places, since 12.000 may mean twelve
+// thousand.
 pub fn parse(text: Str) -> Amount? {
   if not text.bytes.all(byte => byte.is_digit() or byte == '.') { return none }
+  (_, places) = text.cut('.')
+  if places?.size == 3 { return none }
   Amount.of(try Money.read(text))
 }
 
@@ -16,6 +19,7 @@ pub fn show(amount: Money) -> Text { amount.text().with_commas() }
 
 test "an amount is read to the cent" {
   expect parse("1200") == 1200.00 and parse("0.5") == 0.50 and parse("0") == 0.00
+  expect parse("1200.5000") == 1200.50  // A database may export four places.
   expect parse("92233720368547758.07")?.units == Int.max_value()
 }
 

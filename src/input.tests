@@ -5,6 +5,11 @@ test "a spreadsheet's export is read, whatever the order of its columns" {
   expect returns.keys() == ["ann"] and returns["ann"].get("tips, cash") == 12.50
 }
 
+test "extra columns are ignored, even if they have the same name" {
+  returns = read_returns("return,note,line,Note,amount\nann,x,wages,y,5\n")
+  expect returns["ann"].get("wages") == 5.00
+}
+
 test "a table has a row for each permitted line" {
   office = read_table("category,line\nfees,business\nrent,rents\nfees,other\n")
   expect office.lines_for("fees") == ["business", "other"]

@@ -10,6 +10,19 @@ test "extra columns are ignored, even if they have the same name" {
   expect returns["ann"].get("wages") == 5.00
 }
 
+test "no extra columns change what's read, wherever they are" (extras: List<(u8, u8)>) {
+  names: List<Text> = ["note", "Note", "payer", "amounts", "", " "]
+  var header: List<Text> = ["return", "line", "amount"], row: List<Text> = ["ann", "wages", "5"]
+  for (position, name) in extras {
+    at = Int(position) % (header.size + 1)
+    header.insert(at, names[Int(name) % names.size])
+    row.insert(at, "7")
+  }
+
+  expect read_returns("{header.join(",")}\n{row.join(",")}\n")
+    == read_returns("return,line,amount\nann,wages,5\n")
+}
+
 test "a table has a row for each permitted line" {
   office = read_table("category,line\nfees,business\nrent,rents\nfees,other\n")
   expect office.lines_for("fees") == ["business", "other"]

@@ -34,8 +34,8 @@ SPEC.md is silent on these. Each says what the program does until the owner deci
 
 ## Other rules
 - The first problem in the input stops the whole run, and no findings are printed.
-- Columns may be in any order and case, and extra ones are ignored. Ids, categories and lines must
-  match exactly, apart from spaces around them.
+- Columns may be in any order and case, and extra ones are ignored. One that's read may only appear
+  once. Ids, categories and lines must match exactly, apart from spaces around them.
 - An amount with a sign, a separator, an exponent or a fraction of a cent is refused, and so is a
   batch whose effective reports add up to more than 2^63 - 1 cents.
 - An amount with three digits after its dot is refused, since 12.000 may mean twelve thousand.

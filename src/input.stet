@@ -103,28 +103,38 @@ pub fn read_duplicates(text: Str) -> List<Duplicate> {
   duplicates
 }
 
-// One file, at its current row.
-type Sheet { file: InputFile, reader: csv.Reader }
+// One file, at its current row. It keeps its own header, since `csv.named_reader` refuses a
+// repeated name even among the columns that are ignored.
+type Sheet { file: InputFile, reader: csv.Reader, header: List<Text> }
 
 fn Sheet.new(file: InputFile, text: Str, columns: [Str]) -> Sheet {
-  var reader = csv.named_reader(text, ',') catch e { fail malformed(file, e) }
-  reader.rename_columns(name => unicode.trim(name).lower_ascii()) catch e {
-    fail malformed(file, e)
+  var reader = csv.reader(text, ',')
+  _ = reader.next() catch e { fail malformed(file, e) }
+  header = reader.row.map(name => unicode.trim(name).lower_ascii())
+  sheet = Sheet { file, reader, header }
+  for column in columns {
+    match sheet.header.count(name => name == column) {
+      0 => fail sheet.refusal("the header has no column called {column}")
+      1 => {}
+      else => fail sheet.refusal("the header has more than one column called {column}")
+    }
   }
 
-  if columns.first_where(column => not reader.names.has(column)) is some(missing) {
-    fail Refusal { file, row: reader.line, message: "the header has no column called {missing}" }
-  }
-
-  Sheet { file, reader }
+  sheet
 }
 
 fn Sheet.next(edit self) -> Bool {
-  @reader.next() catch e { fail malformed(@file, e) }
+  has_row = @reader.next() catch e { fail malformed(@file, e) }
+  if has_row and @reader.row.size != @header.size {
+    fail @refusal("a row has a different number of cells than the header")
+  }
+
+  has_row
 }
 
 fn Sheet.cell(self, column: Str) -> Str {
-  unicode.trim(@reader.get(column) else panic("Sheet.new was given every column that's read"))
+  at = @header.find(column) else panic("Sheet.new was given every column that's read")
+  unicode.trim(@reader.row[at])
 }
 
 fn Sheet.name(self, column: Str) -> Str {

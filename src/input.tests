@@ -51,6 +51,14 @@ test "a file needs its header, even if it has no rows" {
   }
 }
 
+test "a column that's read can't be given twice" {
+  expect read_returns("return,line,amount,{each("amount", " Amount")}\n") fails Refusal {
+    file: :returns,
+    row: 1,
+    message: "the header has more than one column called amount",
+  }
+}
+
 test "a line or a report can't be given twice" {
   expect read_returns("return,line,amount\nann,wages,1\nbo,wages,1\nann,wages,1\n") fails Refusal {
     file: :returns,
@@ -70,6 +78,8 @@ test "a bad row is refused" {
     ("A, ,Acme,fees,5,", "the return is blank"),
     ("A,ann,Acme,fees,,", "the amount is blank"),
     ("A,ann,Acme,fees,-5,", "-5 isn't an amount, such as 0, 1200 or 1200.50"),
+    ("A,ann,Acme,fees,5", "a row has a different number of cells than the header"),
+    ("A,ann,Acme,fees,5,,", "a row has a different number of cells than the header"),
     ("A,ann,\"Acme,fees,5,", "a quote isn't closed"),
   )
   expect read_reports(report_header + row) fails Refusal { file: :reports, row: 2, message }

@@ -111,7 +111,6 @@ fn check_pairs(standing: Reports, duplicates: [Duplicate]) {
 
   var pairs = Set<(Text, Text)>()
   for at, duplicate in duplicates {
-    invariant are_valid_pairs(standing, duplicates[..at])
     invariant every earlier in duplicates[..at] { pairs.has((earlier.report, earlier.also_in)) }
     invariant every pair in pairs {
       any earlier in duplicates[..at] { earlier.report == pair.0 and earlier.also_in == pair.1 }

@@ -8,17 +8,32 @@ SPEC.md is silent on these. Each says what the program does until the owner deci
    over could hide income. So a document that names a replaced report is refused, and the office
    restates it against the correction, or removes it.
 2. **Whose lines does a payment get, if it was reported under two categories?** Those of the report
-   that keeps it. The office chooses that report when it documents the double reporting.
+   that keeps it. The office chooses that report when it documents the double reporting. The
+   choice can decide the verdict: a fee paid by card and declared on a line that only fees may use
+   is flagged if the card report keeps it. The alternative is to allow the lines of both reports.
 3. **Is a report with no return a non-filer?** It could as well be a mistyped id, so it's refused.
    To audit a non-filer, give them a return with one line of 0.
 4. **Can a line hold a loss?** No. Lines are taken to be gross income, and a negative amount is
    refused, on a return or in a report.
 5. **Which rows of double reporting are about the same payment?** The files don't say. Rows with the
-   same document are taken to be, and rows with different documents not to be. So a circle of rows
-   with one document is refused, since it could remove a payment from every report that has it. A
-   circle that cites several documents is accepted, since two payers who each used the same two
-   cards make one. If those documents are really about one payment, it's lost, and rule 6 is broken.
-   A column that names the payment would settle this.
+   same document are taken to be, and rows whose documents differ at all, even in case, not to be.
+   A column that names the payment would settle this. Where the guess is wrong:
+   - Right rows may be refused until their documents are reworded. That happens to a circle of
+     different payments under one document, and to one payment with two letters if its `also_in`
+     hasn't room for two.
+   - A payment may be lost with no warning, against rule 6. That happens to one payment in a circle
+     that cites several documents, and to different payments under one document, such as "bank
+     statement", whose `also_in` only has room for the largest.
+6. **May a correction come from another payer, or name another return?** Yes, since either may be
+   what was wrong. So a mistyped `corrects` cancels someone else's report, and only that report's
+   own return lists it as replaced. The alternative is to refuse a correction that changes both.
+7. **Is a declared line that isn't in the table a mistake in the files?** It may just be income that
+   no payer reports, so it's marked and not refused. A return that says "Business" for "business" is
+   therefore flagged. The alternative is to have the table list every line, and refuse any other.
+8. **Should a damaged file that's still valid CSV be noticed?** It isn't. A file that's cut short in
+   its last cell, or between rows, is audited as it stands. Two stray quotes in one column, such as
+   ditto marks, make one row of several, and the rest are lost. Refusing line breaks in cells would
+   catch the quotes, and a control total for each file would catch both.
 
 ## Rules that must always hold
 1. Every cent is accounted for: what's placed of a report and what's uncovered add up to its

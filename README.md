@@ -83,10 +83,16 @@ src/rules.stet states what they say of an audit.
   reason.
 
 **Where the proof stops:** the files don't say which payment a row of double reporting is about, so
-it isn't proved that every payment still counts once. Take three reports of 200, and the rows
-A,B,100 and B,C,100 and C,A,100. With one document they're refused. If one row cites another document,
-they're accepted and leave 300. If it was really one payment, 400 was paid, and the program can't
-tell. Nor can it tell whether a row names the right report.
+the program goes by the row's document. It isn't proved that every payment still counts once, and
+these two cases lose one with no warning:
+- **One payment under several documents.** Take three reports of 200, and the rows A,B,100 and
+  B,C,100 and C,A,100. With one document they're refused. If one row cites another, they're accepted
+  and leave 300. If it was really one payment, 400 was paid.
+- **Several payments under one document.** Take three reports of 100, and the rows A,C,100 and
+  B,C,100. With two documents they're refused. With one, they're accepted and leave 100. If they were
+  really two payments, at least 200 was paid.
+
+Nor can the program tell whether a row or a correction names the right report.
 
 **Checked on every run.** The search for a placement isn't proved. Its answer goes through a check,
 and the program stops without any findings if that fails. It's proved that in the findings from an
@@ -104,7 +110,8 @@ answer that passes:
 **Only tested:**
 - That the program finishes without a panic, which includes the search passing its check.
 - That a group has no report needlessly, and that unrelated shortfalls are shown apart.
-- Reading the CSV files, which rows are unreadable, and the file, row and words of a refusal.
+- Reading the CSV files and their amounts, which rows are unreadable, and the file, row and words of
+  a refusal.
 - A finding's lists of replaced reports and of removals.
 - Writing the findings as text or JSON, the exit code, and that a refusal prints nothing else.
 

@@ -104,6 +104,105 @@ test "bad input names its file and row, and prints no findings" with scenarios {
   })
 }
 
+// Audits these rows, with a duplicates file that names its payments.
+fn run_with_payments(returns: [Str], reports: [Str], duplicates: [Str]) -> CommandResult {
+  write_file("returns.csv", "return,line,amount\n{returns.join("\n")}")
+  write_reports(reports.join("\n"))
+  write_file("duplicates.csv", "report,also_in,amount,document,payment\n{duplicates.join("\n")}")
+  run_command(all_arguments)
+}
+
+test "two payments under one document both need room" with scenarios {
+  with_example(() => {
+    ran = run_with_payments(
+      ["ann,business,100"],
+      ["A,ann,Acme,fees,100,", "B,ann,Mill,fees,100,", "C,ann,PayCo,card,100,"],
+      ["A,C,100,bank statement,invoice 1", "B,C,100,bank statement,invoice 2"],
+    )
+    message = "C keeps only 100.00, so it can't hold this payment and the others that stay in it"
+    expect ran == refused("duplicates.csv:3: {message}")
+  })
+}
+
+test "one payment under several documents can't go round in a circle" with scenarios {
+  with_example(() => {
+    ran = run_with_payments(
+      ["ann,business,300"],
+      ["A,ann,Acme,fees,200,", "B,ann,Mill,fees,200,", "C,ann,PayCo,card,200,"],
+      ["A,B,100,letter,invoice 1", "B,C,100,email,invoice 1", "C,A,100,receipt,invoice 1"],
+    )
+    message = "the payment invoice 1 already stays in B, and all its rows need the same also_in"
+    expect ran == refused("duplicates.csv:3: {message}")
+  })
+}
+
+test "one payment can't be taken out of a report twice" with scenarios {
+  with_example(() => {
+    ran = run_with_payments(
+      ["ann,business,300"],
+      ["A,ann,Acme,fees,200,", "C,ann,PayCo,card,300,"],
+      ["C,A,100,Acme's letter,invoice 1", "C,A,100,PayCo's letter,invoice 1"],
+    )
+    expect ran == refused("duplicates.csv:3: the payment invoice 1 is already taken out of C")
+  })
+}
+
+test "a payment may have two documents, and two reports may share two payments" with scenarios {
+  with_example(() => {
+    ran = run_with_payments(
+      ["ann,business,100", "bo,rents,150", "bo,other,300"],
+      [
+        "A,ann,PayCo,card,100,", "B,ann,Till,card,100,", "C,ann,Acme,fees,100,",
+        "D,bo,PayCo,card,500,", "E,bo,Mill,fees,300,",
+      ],
+      [
+        "A,C,100,letter,invoice 1",
+        "B,C,100,email,invoice 1",
+        "D,E,100,statement,invoice 1",
+        "D,E,200,statement,invoice 2",
+      ],
+    )
+    expect ran == CommandResult {
+      exit_code: 1,
+      stdout: """
+        Return ann: covered (effective 100.00, placed 100.00, uncovered 0.00)
+          Removed from  Amount  Also in  Document
+          A             100.00  C        letter
+          B             100.00  C        email
+
+          Report  Payer  Category  Effective  Placed on  Amount
+          A       PayCo  card           0.00
+          B       Till   card           0.00
+          C       Acme   fees         100.00  business   100.00
+
+          Line      Declared  Absorbed  Unused
+          business    100.00    100.00    0.00
+
+        Return bo: SHORTFALL (effective 500.00, placed 450.00, uncovered 50.00)
+          Reported   200.00  in D
+          Declared   150.00  on every line available: business, rents
+          Shortfall   50.00  which no permitted placement removes
+
+          Removed from  Amount  Also in  Document
+          D             100.00  E        statement
+          D             200.00  E        statement
+
+          Report  Payer  Category  Effective  Placed on    Amount
+          D       PayCo  card         200.00  rents        150.00
+                                              (uncovered)   50.00
+          E       Mill   fees         300.00  other        300.00
+
+          Line   Declared  Absorbed  Unused
+          rents    150.00    150.00    0.00
+          other    300.00    300.00    0.00
+
+        2 returns, 1 flagged (effective 600.00, placed 550.00, uncovered 50.00)
+
+        """,
+    }
+  })
+}
+
 test "a second file of reports doesn't silently replace the first" with scenarios {
   with_example(() => {
     expect run_command("{arguments} --reports reports.csv").exit_code == 2

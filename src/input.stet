@@ -34,8 +34,15 @@ pub fn Report.refusal(self, message: Str) -> Refusal {
 }
 
 // Documented double reporting: `amount` of `report` is a payment that's also in `also_in`, where it
-// stays.
-pub data Duplicate { row: Int, report: Text, also_in: Text, amount: Amount, document: Text }
+// stays. `payment` is its name within the return, or none if the file has no such column.
+pub data Duplicate {
+  row: Int,
+  report: Text,
+  also_in: Text,
+  amount: Amount,
+  document: Text,
+  payment: Text?,
+}
 
 pub fn Duplicate.refusal(self, message: Str) -> Refusal {
   Refusal { file: :duplicates, row: @row, message }
@@ -90,6 +97,7 @@ pub fn read_reports(text: Str) -> Reports {
 pub fn read_duplicates(text: Str) -> List<Duplicate> {
   var duplicates = List<Duplicate>()
   var sheet = Sheet(:duplicates, text, ["report", "also_in", "amount", "document"])
+  names_payments = sheet.has_column("payment")
   while sheet.next() {
     duplicates.push(Duplicate {
       row: sheet.reader.line,
@@ -97,6 +105,7 @@ pub fn read_duplicates(text: Str) -> List<Duplicate> {
       also_in: sheet.name("also_in"),
       amount: sheet.amount(),
       document: sheet.name("document"),
+      payment: if names_payments { sheet.name("payment") } else { none },
     })
   }
 
@@ -113,14 +122,22 @@ fn Sheet.new(file: InputFile, text: Str, columns: [Str]) -> Sheet {
   header = reader.row.map(name => unicode.trim(name).lower_ascii())
   sheet = Sheet { file, reader, header }
   for column in columns {
-    match sheet.header.count(name => name == column) {
-      0 => fail sheet.refusal("the header has no column called {column}")
-      1 => {}
-      else => fail sheet.refusal("the header has more than one column called {column}")
+    if not sheet.has_column(column) {
+      fail sheet.refusal("the header has no column called {column}")
     }
   }
 
   sheet
+}
+
+// Refuses a column that's there twice, since either could be meant.
+fn Sheet.has_column(self, column: Str) -> Bool {
+  count = @header.count(name => name == column)
+  if count > 1 {
+    fail @refusal("the header has more than one column called {column}")
+  }
+
+  count == 1
 }
 
 fn Sheet.next(edit self) -> Bool {
@@ -133,7 +150,7 @@ fn Sheet.next(edit self) -> Bool {
 }
 
 fn Sheet.cell(self, column: Str) -> Str {
-  at = @header.find(column) else panic("Sheet.new was given every column that's read")
+  at = @header.find(column) else panic("a column is looked for before it's read")
   unicode.trim(@reader.row[at])
 }
 

@@ -104,3 +104,28 @@ test "double reporting needs its document" {
     message: "the document is blank",
   }
 }
+
+const payment_header = "report,also_in,amount,document, Payment"
+
+test "a row names its payment just if the file has that column" {
+  expect read_duplicates("{payment_header}\nA,B,5,letter, Invoice 1 ")[0].payment == "Invoice 1"
+  expect read_duplicates("report,also_in,amount,document\nA,B,5,letter")[0].payment is none
+}
+
+test "with a payment column, every row needs both its payment and its document" {
+  (row, message) =
+    each(("C,B,5,letter, ", "the payment is blank"), ("C,B,5,,invoice", "the document is blank"))
+  expect read_duplicates("{payment_header}\nA,B,5,letter,invoice\n{row}") fails Refusal {
+    file: :duplicates,
+    row: 3,
+    message,
+  }
+}
+
+test "the payment column can't be given twice" {
+  expect read_duplicates("{payment_header},payment\n") fails Refusal {
+    file: :duplicates,
+    row: 1,
+    message: "the header has more than one column called payment",
+  }
+}

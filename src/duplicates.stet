@@ -28,6 +28,25 @@ pub spec fn are_valid(standing: Reports, duplicates: [Duplicate]) -> Bool {
     }
 }
 
+// Each named payment stays in one report, and is taken once out of each other that its rows name.
+pub spec fn named_payments_count_once(standing: Reports, duplicates: [Duplicate]) -> Bool {
+  every at, one in duplicates {
+    every other_at, other in duplicates {
+      if name_same_payment(standing, one, other) {
+        one.also_in == other.also_in
+          and one.report != other.also_in
+          and (one.report != other.report or at == other_at)
+      }
+    }
+  }
+}
+
+pub spec fn name_same_payment(standing: Reports, one: Duplicate, other: Duplicate) -> Bool {
+  one.payment is not none
+    and one.payment == other.payment
+    and standing.get(one.report)?.return_id == standing.get(other.report)?.return_id
+}
+
 // Returns what's left of each standing report, by its id.
 pub fn effective_amounts(standing: Reports, duplicates: [Duplicate]) -> Map<Text, Amount> {
   proved require is_keyed_by_id(standing)
@@ -54,6 +73,8 @@ pub fn effective_amounts(standing: Reports, duplicates: [Duplicate]) -> Map<Text
       keepers.has_room(duplicates, id, cents_left(standing, duplicates, id))
     }
   }
+
+  claim if succeeds { named_payments_count_once(standing, duplicates) }
 
   check_pairs(standing, duplicates)
 

@@ -94,3 +94,36 @@ test "a row that contradicts the reports or an earlier row is refused" {
   )
   expect amounts_after(["A,B,40", row]) fails Refusal { file: :duplicates, row: 3, message }
 }
+
+type ReportNumber = Int where 0 <= it < 3
+
+// A payment that was really made. Its keeper reports it, and so does each of the filer's other
+// reports that has a document.
+data Payment { is_anns: Bool, dollars: u8, keeper: ReportNumber, documents: [Document?; 3] }
+type Document = letter | statement
+
+test "every named payment counts once, in its keeper, whatever its documents" (
+  payments: List<Payment>,
+) {
+  var filed = "report,return,payer,category,amount,corrects\n"
+  var rows = "report,also_in,amount,document,payment\n", kept = List<Int>()
+  for filer in ["ann", "bo"] {
+    paid = payments.filter(payment => payment.is_anns == (filer == "ann"))
+    for report in 0..3 {
+      own = paid.filter(payment => payment.keeper == report).sum(payment => Int(payment.dollars))
+      var repeated = 0
+      for name, payment in paid {
+        if payment.keeper != report and payment.documents[report] is some(document) {
+          rows.add("{filer}{report},{filer}{payment.keeper},{payment.dollars},{document},{name}\n")
+          repeated += payment.dollars
+        }
+      }
+
+      filed.add("{filer}{report},{filer},Acme,fees,{own + repeated},\n")
+      kept.push(own * 100)
+    }
+  }
+
+  amounts = effective_amounts(input.read_reports(filed), input.read_duplicates(rows))
+  expect amounts.map((_, amount) => amount.units) == kept
+}

@@ -5,16 +5,16 @@ import ./money { Amount, show }
 
 part proofs/keepers
 
-// The size of the payment that this document says stays in the report, which is its largest row.
-pub spec fn cents_cited(rows: [Duplicate], id: Str, document: Str) -> Int {
+// The size of the payment of this name that stays in the report, which is its largest row.
+pub spec fn cents_paid(rows: [Duplicate], id: Str, name: Str) -> Int {
   claim result >= 0
   claim every row in rows {
-    if row.also_in == id and row.document == document { row.amount.units <= result }
+    if row.also_in == id and (row.payment else row.document) == name { row.amount.units <= result }
   }
 
   last = rows.last() else return 0
-  before = cents_cited(rows[..rows.size - 1], id, document)
-  if last.also_in == id and last.document == document {
+  before = cents_paid(rows[..rows.size - 1], id, name)
+  if last.also_in == id and (last.payment else last.document) == name {
     max(before, last.amount.units)
   } else {
     before
@@ -23,36 +23,35 @@ pub spec fn cents_cited(rows: [Duplicate], id: Str, document: Str) -> Int {
 
 // No cent of the report has to stand for two payments.
 pub spec fn has_room(rows: [Duplicate], id: Str, cents_kept: Int) -> Bool {
-  every documents: List<Text> {
-    if documents.all_distinct(document => document) {
-      documents.sum(document => cents_cited(rows, id, document)) <= cents_kept
+  every names: List<Text> {
+    if names.all_distinct(name => name) {
+      names.sum(name => cents_paid(rows, id, name)) <= cents_kept
     }
   }
 }
 
 // The total of the payments that stay in the report. A row only adds what it has beyond the earlier
-// rows with its document.
+// rows of its payment.
 pub spec fn cents_held(rows: [Duplicate], id: Str) -> Int {
   claim result >= 0
   claim result == 0 or any row in rows { row.also_in == id }
-  claim every document: Text { cents_cited(rows, id, document) <= result }
+  claim every name: Text { cents_paid(rows, id, name) <= result }
 
   last = rows.last() else return 0
   earlier = rows[..rows.size - 1]
-  cents_held(earlier, id)
-    + cents_cited(rows, id, last.document)
-    - cents_cited(earlier, id, last.document)
+  last_name = last.payment else last.document
+  cents_held(earlier, id) + cents_paid(rows, id, last_name) - cents_paid(earlier, id, last_name)
 }
 
 pub proof fn held_is_enough(rows: [Duplicate], id: Str) {
   claim has_room(rows, id, cents_held(rows, id))
 
-  prove every documents: List<Text> {
-    if documents.all_distinct(document => document) {
-      documents.sum(document => cents_cited(rows, id, document)) <= cents_held(rows, id)
+  prove every names: List<Text> {
+    if names.all_distinct(name => name) {
+      names.sum(name => cents_paid(rows, id, name)) <= cents_held(rows, id)
     }
   } by {
-    cited_is_held(rows, id, documents)
+    paid_is_held(rows, id, names)
   }
 }
 
@@ -65,8 +64,8 @@ pub fn check_room(rows: [Duplicate], kept: Map<Text, Amount>) {
   for at, row in rows {
     invariant every id: Text { (held.get(id) else 0).units == cents_held(rows[..at], id) }
     invariant every id: Text {
-      every document: Text {
-        (payments.get((id, document)) else 0).units == cents_cited(rows[..at], id, document)
+      every name: Text {
+        (payments.get((id, name)) else 0).units == cents_paid(rows[..at], id, name)
       }
     }
 

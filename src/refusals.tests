@@ -13,13 +13,17 @@ fn rows_of(text: Str) -> List<Row> {
   text.words().map(row => row.split(',').map(cell => Text(cell)))
 }
 
-fn valid_files() -> Files {
+fn valid_files(names_payments: Bool) -> Files {
   [
     rows_of("fees,business card,business card,other"),
     rows_of("ann,business,2 ann,other,1 bo,business,1"),
     rows_of("A,ann,Acme,fees,3, B,ann,Acme,card,2, C,ann,Acme,card,3,D")
-      + rows_of("D,bo,Acme,fees,1, E,bo,Acme,fees,1, F,ann,Acme,fees,2,"),
-    rows_of("A,B,1,letter C,A,1,letter F,A,1,invoice"),
+      + rows_of("D,bo,Acme,fees,1, E,bo,Acme,fees,1, F,ann,Acme,fees,2, H,bo,Acme,card,1,"),
+    if names_payments {
+      rows_of("A,B,1,letter,p C,A,1,letter,q F,A,1,invoice,q H,E,1,letter,p")
+    } else {
+      rows_of("A,B,1,letter C,A,1,letter F,A,1,invoice")
+    },
   ]
 }
 
@@ -27,7 +31,12 @@ table header(file: InputFile) -> Str {
   :permitted  => "category,line"
   :returns    => "return,line,amount"
   :reports    => "report,return,payer,category,amount,corrects"
-  :duplicates => "report,also_in,amount,document"
+  :duplicates => "report,also_in,amount,document,payment"
+}
+
+// The payment column is left off if the rows have no cell for it.
+fn columns_of(files: Files, file: InputFile) -> List<Text> {
+  rows_of(header(file))[0][..files[Int(file)][0].size]
 }
 
 const largest = "92233720368547758.07"
@@ -41,6 +50,7 @@ fn choices(column: Str) -> List<Text> {
     "payer" => ["Acme", ""]
     "amount" => ["1", "0", "2", "3", largest, "-1", "0.001", ""]
     "document" => ["letter", "invoice", ""]
+    "payment" => ["p", "q", "P", "letter", ""]
     else => ["C", "B", "A", "D", "E", "F", "G", ""]
   }
 }
@@ -54,6 +64,7 @@ fn cents(amount: Str) -> i128? {
 data Edit { file: InputFile, row: u8, column: u8, choice: u8, on_copy: Bool }
 
 fn apply(edit files: Files, change: Edit) {
+  columns = columns_of(files, change.file)
   edit rows = files[Int(change.file)]
   var at = Int(change.row) % rows.size
   if change.on_copy {
@@ -61,7 +72,6 @@ fn apply(edit files: Files, change: Edit) {
     at = rows.size - 1
   }
 
-  columns = header(change.file).split(',').list()
   column = Int(change.column) % columns.size
   cells = choices(columns[column])
   rows[at][column] = cells[Int(change.choice) % cells.size]
@@ -119,10 +129,11 @@ fn cents_left(files: Files, report: Row) -> i128 {
   left
 }
 
-// Each document is one payment, which is as large as its largest row.
+// A payment is as large as its largest row. A row's last cell says which payment it's about,
+// whether that's its payment or its document.
 fn cents_said_to_stay(rows: [Row], keeper: Str) -> i128 {
   var total: i128 = 0
-  for _, payment in rows.filter(row => row[1] == keeper).group_by(row => row[3]) {
+  for _, payment in rows.filter(row => row[1] == keeper).group_by(row => row[row.size - 1]) {
     amounts = payment.map(row => cents(row[2]) else panic("it's readable"))
     total += amounts.max() else panic("a group has a row")
   }
@@ -141,16 +152,29 @@ fn are_linked(rows: [Row], from: Str, to: Str) -> Bool {
   reached.has(to)
 }
 
+fn contradicts(files: Files, row: Row, earlier: [Row]) -> Bool {
+  if row.get(4) is some(payment) {
+    filer = standing_report(files, row[0]).map(report => report[1])
+    return earlier.any(other => {
+      other[4] == payment
+        and standing_report(files, other[0]).map(report => report[1]) == filer
+        and (other[0] == row[0] or other[1] != row[1])
+    })
+  }
+
+  earlier.any(other => other[..2].sorted() == row[..2].sorted())
+    or are_linked(earlier.filter(other => other[3] == row[3]), row[0], row[1])
+}
+
 fn bad_duplicates(files: Files) -> List<Fault> {
   faults_in(files, :duplicates, (row, earlier) => {
     report = standing_report(files, row[0]) else return true
     keeper = standing_report(files, row[1]) else return true
     report == keeper
       or report[1] != keeper[1]
-      or earlier.any(other => other[..2].sorted() == row[..2].sorted())
+      or contradicts(files, row, earlier)
       or cents_left(files, report) < 0
       or cents_left(files, keeper) < cents_said_to_stay(earlier + [row], row[1])
-      or are_linked(earlier.filter(other => other[3] == row[3]), row[0], row[1])
   })
 }
 
@@ -183,7 +207,7 @@ fn faults(files: Files) -> List<Fault> {
 
 fn audit_of(files: Files) -> Audit {
   texts = InputFile.all.map(file => {
-    "{header(file)}\n" + files[Int(file)].map(row => row.join(",")).join("\n")
+    columns_of(files, file).join(",") + "\n" + files[Int(file)].map(row => row.join(",")).join("\n")
   })
 
   audit.audit(input.Batch {
@@ -194,8 +218,8 @@ fn audit_of(files: Files) -> Audit {
   })
 }
 
-fn check_edits(changes: [Edit]) {
-  var files = valid_files()
+fn check_edits(valid: Files, changes: [Edit]) {
+  var files = copy valid
   for change in changes { apply(edit files, change) }
 
   outcome = audit_of(files) catch refusal {
@@ -210,16 +234,17 @@ fn check_edits(changes: [Edit]) {
 type Edits = List<Edit> where it.size <= 4
 
 test "a batch is refused just if it breaks a rule, and at a row that does" (changes: Edits) {
-  check_edits(changes)
+  for names_payments in [false, true] { check_edits(valid_files(names_payments), changes) }
 }
 
 test "every edit of one cell is refused or accepted as the model says" {
+  valid = valid_files(each(false, true))
   for file in InputFile.all {
-    for row in 0..valid_files()[Int(file)].size {
-      for column, name in header(file).split(',').list() {
+    for row in 0..valid[Int(file)].size {
+      for column, name in columns_of(valid, file) {
         for choice in 0..choices(name).size {
           for on_copy in [false, true] {
-            check_edits([
+            check_edits(valid, [
               Edit { file, row: u8(row), column: u8(column), choice: u8(choice), on_copy },
             ])
           }

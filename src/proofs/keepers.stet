@@ -8,26 +8,25 @@ proof fn held_only_grows(rows: [Duplicate], count: Int, id: Str) {
   if count < rows.size { held_only_grows(rows[..rows.size - 1], count, id) }
 }
 
-proof fn cited_is_held(rows: [Duplicate], id: Str, documents: [Text]) {
-  require documents.all_distinct(document => document)
-  claim documents.sum(document => cents_cited(rows, id, document)) <= cents_held(rows, id)
+proof fn paid_is_held(rows: [Duplicate], id: Str, names: [Text]) {
+  require names.all_distinct(name => name)
+  claim names.sum(name => cents_paid(rows, id, name)) <= cents_held(rows, id)
 
   if rows.size > 0 {
-    cited_is_held(rows[..rows.size - 1], id, documents)
-    last_row_adds_once(rows, id, documents)
+    paid_is_held(rows[..rows.size - 1], id, names)
+    last_row_adds_once(rows, id, names)
   }
 }
 
-proof fn last_row_adds_once(rows: [Duplicate], id: Str, documents: [Text]) {
-  require rows.size > 0, documents.all_distinct(document => document)
+proof fn last_row_adds_once(rows: [Duplicate], id: Str, names: [Text]) {
+  require rows.size > 0, names.all_distinct(name => name)
 
   spec earlier = rows[..rows.size - 1]
-  spec cited = rows[rows.size - 1].document
-  claim documents.sum(document => cents_cited(rows, id, document))
-    == documents.sum(document => cents_cited(earlier, id, document))
-      + if documents.has(cited) { cents_held(rows, id) - cents_held(earlier, id) } else { 0 }
+  spec last = rows[rows.size - 1]
+  spec last_name = last.payment else last.document
+  claim names.sum(name => cents_paid(rows, id, name))
+    == names.sum(name => cents_paid(earlier, id, name))
+      + if names.has(last_name) { cents_held(rows, id) - cents_held(earlier, id) } else { 0 }
 
-  if documents.size > 0 {
-    last_row_adds_once(rows, id, documents[..documents.size - 1])
-  }
+  if names.size > 0 { last_row_adds_once(rows, id, names[..names.size - 1]) }
 }

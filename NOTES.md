@@ -15,22 +15,13 @@ SPEC.md is silent on these. Each says what the program does until the owner deci
    To audit a non-filer, give them a return with one line of 0.
 4. **Can a line hold a loss?** No. Lines are taken to be gross income, and a negative amount is
    refused, on a return or in a report.
-5. **Which rows of double reporting are about the same payment?** The files don't say. Rows with the
-   same document are taken to be, and rows whose documents differ at all, even in case, not to be.
-   A column that names the payment would settle this. Where the guess is wrong:
-   - Right rows may be refused until their documents are reworded. That happens to a circle of
-     different payments under one document, and to one payment with two letters if its `also_in`
-     hasn't room for two.
-   - A payment may be lost with no warning, against rule 6. That happens to one payment in a circle
-     that cites several documents, and to different payments under one document, such as "bank
-     statement", whose `also_in` only has room for the largest.
-6. **May a correction come from another payer, or name another return?** Yes, since either may be
+5. **May a correction come from another payer, or name another return?** Yes, since either may be
    what was wrong. So a mistyped `corrects` cancels someone else's report, and only that report's
    own return lists it as replaced. The alternative is to refuse a correction that changes both.
-7. **Is a declared line that isn't in the table a mistake in the files?** It may just be income that
+6. **Is a declared line that isn't in the table a mistake in the files?** It may just be income that
    no payer reports, so it's marked and not refused. A return that says "Business" for "business" is
    therefore flagged. The alternative is to have the table list every line, and refuse any other.
-8. **Should a damaged file that's still valid CSV be noticed?** It isn't. A file that's cut short in
+7. **Should a damaged file that's still valid CSV be noticed?** It isn't. A file that's cut short in
    its last cell, or between rows, is audited as it stands. Two stray quotes in one column, such as
    ditto marks, make one row of several, and the rest are lost. Refusing line breaks in cells would
    catch the quotes, and a control total for each file would catch both.
@@ -45,12 +36,15 @@ SPEC.md is silent on these. Each says what the program does until the owner deci
 4. A group that's shown as evidence really does exceed all the lines available to it, by the amount
    shown. It lists just those lines, and shares no report or line with another group.
 5. A corrected report completely replaces its original.
-6. Only documented double reporting is removed, and the payment still counts once.
+6. Only documented double reporting is removed, and the payment still counts once. Each named
+   payment stays in exactly one report, which has room for it, and is taken once out of each other
+   report that its rows name. README.md gives the limit of a file that names no payments.
 
 ## Other rules
 - The first problem in the input stops the whole run, and no findings are printed.
 - Columns may be in any order and case, and extra ones are ignored. One that's read may only appear
-  once. Ids, categories and lines must match exactly, apart from spaces around them.
+  once. Ids, categories, lines, payments and documents must match exactly, apart from spaces around
+  them.
 - An amount with a sign, a separator, an exponent or a fraction of a cent is refused, and so is a
   batch whose effective reports add up to more than 2^63 - 1 cents.
 - An amount with three digits after its dot is refused, since 12.000 may mean twelve thousand.
@@ -61,15 +55,22 @@ SPEC.md is silent on these. Each says what the program does until the owner deci
   A replaced report's return and category needn't exist.
 - A correction may be corrected in its turn, and the order of rows doesn't matter. A missing
   original, two corrections of one report, and a circle of corrections are refused.
-- Double reporting is between two reports of one return, with one row for the pair and a document
-  that isn't blank. It can't remove more than a report has.
-- `also_in` has to be left with enough for all the payments that stay in it. Each document is one
-  payment, as large as its largest row, and different documents add up.
-- For a payment in three reports, write two rows with the same `also_in` and the same document. If
-  it has two letters, name both in each row.
-- A row is refused if earlier rows with the same document already link its two reports, directly or
-  through others, whichever way they point. If it's about another payment, say which in its
-  document, as in "letter, invoice 17".
+- Double reporting is between two reports of one return, with a document that isn't blank. It can't
+  remove more than a report has.
+- `also_in` has to be left with enough for all the payments that stay in it. A payment is as large
+  as its largest row, and different payments add up.
+- If the duplicates file has a `payment` column:
+  - It can't be blank. Rows of one return with the same `payment` are about one payment, and other
+    rows aren't. The document decides nothing.
+  - All rows of one payment have the same `also_in`, and each has a different `report`. The first
+    row that breaks this is refused.
+  - Two reports may have several rows between them, in either direction, for different payments.
+- If it has no such column, each document is one payment, and a pair of reports has one row:
+  - For a payment in three reports, write two rows with the same `also_in` and the same document. If
+    it has two letters, name both in each row.
+  - A row is refused if earlier rows with the same document already link its two reports, directly
+    or through others, whichever way they point. If it's about another payment, say which in its
+    document, as in "letter, invoice 17".
 - Returns are shown in the order of their file. Where several placements are equally good, the one
   that's shown depends on the order of the rows, but the shortfalls don't.
 - A group has just the reports that some best placement leaves partly uncovered. Groups that have a

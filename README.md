@@ -63,7 +63,10 @@ Each is CSV in UTF-8, with a header. Amounts are written as 1200 or 1200.50.
 | `--permitted` | category, line | that reports of this category may appear on this line |
 | `--returns` | return, line, amount | what a return declares on a line. A line with no row has 0 |
 | `--reports` | report, return, payer, category, amount, corrects | what a payer reported. `corrects` is blank, or the report that this one replaces |
-| `--duplicates` (optional) | report, also_in, amount, document | that this much of `report` is also in `also_in`, as the document shows. It's taken out of `report` |
+| `--duplicates` (optional) | report, also_in, amount, document, payment (optional) | that this much of `report` is also in `also_in`, as the document shows. It's taken out of `report` |
+
+`payment` says which of a return's payments the row is about, as in "invoice 17". Give a payment one
+row for each report that repeats it, all with the same `also_in`.
 
 Files that contradict each other are refused, with the file and row. NOTES.md has those rules.
 
@@ -76,15 +79,18 @@ src/rules.stet states what they say of an audit.
   A corrected report is dropped whole.
 - A report counts for what was filed, less exactly the double reporting that's documented against
   it. The report that's said to keep the payment is another one on the same return. It has enough
-  left for all the payments that stay in it, counting each document as one payment.
-- The rows that cite one document never remove a payment as many times as it was reported.
+  left for all the payments that stay in it.
+- Each named payment stays in exactly one report, and is taken once out of each other report that
+  its rows name.
+- With no `payment` column, each document counts as one payment, and the rows that cite it never
+  remove it as many times as it was reported.
 - Once its rows are read, a batch is refused if it breaks one of NOTES.md's rules on corrections,
   double reporting, missing returns, unknown categories or the largest total, and for no other
   reason.
 
-**Where the proof stops:** the files don't say which payment a row of double reporting is about, so
-the program goes by the row's document. It isn't proved that every payment still counts once, and
-these two cases lose one with no warning:
+**Where the proof stops:** a file with no `payment` column doesn't say which payment a row is about,
+so the program goes by the row's document. It then isn't proved that every payment still counts once,
+and these two cases lose one with no warning. Both are refused if the payments are named.
 - **One payment under several documents.** Take three reports of 200, and the rows A,B,100 and
   B,C,100 and C,A,100. With one document they're refused. If one row cites another, they're accepted
   and leave 300. If it was really one payment, 400 was paid.
@@ -92,7 +98,8 @@ these two cases lose one with no warning:
   B,C,100. With two documents they're refused. With one, they're accepted and leave 100. If they were
   really two payments, at least 200 was paid.
 
-Nor can the program tell whether a row or a correction names the right report.
+Nor can the program tell whether a row or a correction names the right report, or a row the
+right payment.
 
 **Checked on every run.** The search for a placement isn't proved. Its answer goes through a check,
 and the program stops without any findings if that fails. It's proved that in the findings from an

@@ -20,7 +20,8 @@ pub spec fn cents_left(standing: Reports, duplicates: [Duplicate], id: Str) -> I
 // for all the payments that stay in it.
 pub spec fn are_valid(standing: Reports, duplicates: [Duplicate]) -> Bool {
   are_valid_pairs(standing, duplicates)
-    and not has_circle(duplicates)
+    and ((every duplicate in duplicates { duplicate.payment is not none })
+      or not has_circle(duplicates))
     and every duplicate in duplicates {
       cents_left(standing, duplicates, duplicate.report) >= 0
         and cents_left(standing, duplicates, duplicate.also_in)
@@ -101,7 +102,8 @@ pub fn effective_amounts(standing: Reports, duplicates: [Duplicate]) -> Map<Text
     keepers.held_is_enough(duplicates, id)
   }
 
-  links.check_no_circle(duplicates)
+  // A named payment has one `also_in`, so its rows can't make a circle.
+  if duplicates.any(duplicate => duplicate.payment is none) { links.check_no_circle(duplicates) }
   amounts
 }
 
@@ -112,12 +114,21 @@ pub spec fn is_valid_pair(standing: Reports, duplicate: Duplicate) -> Bool {
     and one.return_id == other.return_id
 }
 
-// A pair has one row, or an overlap that both payers documented would be removed twice.
 pub spec fn are_valid_pairs(standing: Reports, duplicates: [Duplicate]) -> Bool {
   every at, duplicate in duplicates {
-    is_valid_pair(standing, duplicate) and every earlier in duplicates[..at] {
-      not is_between(earlier, duplicate.report, duplicate.also_in)
-    }
+    is_valid_pair(standing, duplicate)
+      and every earlier in duplicates[..at] { not contradicts(standing, duplicate, earlier) }
+  }
+}
+
+// Unless payments are named, a pair has one row, or an overlap that both payers documented would be
+// removed twice.
+pub spec fn contradicts(standing: Reports, duplicate: Duplicate, earlier: Duplicate) -> Bool {
+  if duplicate.payment is none {
+    earlier.payment is none and is_between(earlier, duplicate.report, duplicate.also_in)
+  } else {
+    name_same_payment(standing, duplicate, earlier)
+      and (earlier.also_in != duplicate.also_in or earlier.report == duplicate.report)
   }
 }
 
@@ -131,10 +142,33 @@ fn check_pairs(standing: Reports, duplicates: [Duplicate]) {
   claim succeeds == are_valid_pairs(standing, duplicates)
 
   var pairs = Set<(Text, Text)>()
+  var stays_in = Map<(Text, Text), Text>()  // By return and payment.
+  var taken_out = Set<(Text, Text)>()       // Each is a report and a payment.
   for at, duplicate in duplicates {
-    invariant every earlier in duplicates[..at] { pairs.has((earlier.report, earlier.also_in)) }
+    invariant every earlier in duplicates[..at] {
+      if earlier.payment is some(payment) {
+        standing.get(earlier.report) is some(report)
+          and stays_in.get((report.return_id, payment)) == earlier.also_in
+          and taken_out.has((earlier.report, payment))
+      } else {
+        pairs.has((earlier.report, earlier.also_in))
+      }
+    }
+
     invariant every pair in pairs {
-      any earlier in duplicates[..at] { earlier.report == pair.0 and earlier.also_in == pair.1 }
+      any earlier in duplicates[..at] {
+        earlier.payment is none and earlier.report == pair.0 and earlier.also_in == pair.1
+      }
+    }
+
+    invariant every key, _ in stays_in {
+      any earlier in duplicates[..at] {
+        standing.get(earlier.report)?.return_id == key.0 and earlier.payment == key.1
+      }
+    }
+
+    invariant every key in taken_out {
+      any earlier in duplicates[..at] { earlier.report == key.0 and earlier.payment == key.1 }
     }
 
     one = named_report(standing, duplicate, duplicate.report)
@@ -147,11 +181,24 @@ fn check_pairs(standing: Reports, duplicates: [Duplicate]) {
       fail duplicate.refusal("{one.id} and {other.id} belong to different returns")
     }
 
-    if pairs.has((one.id, other.id)) or pairs.has((other.id, one.id)) {
-      fail duplicate.refusal("{one.id} and {other.id} already have a row")
-    }
+    if duplicate.payment is some(payment) {
+      keeper = stays_in.get_or_insert((one.return_id, payment), other.id)
+      if keeper != other.id {
+        fail duplicate.refusal(
+          "the payment {payment} already stays in {keeper}, and all its rows need the same also_in"
+        )
+      }
 
-    pairs.add((one.id, other.id))
+      if not taken_out.add((one.id, payment)) {
+        fail duplicate.refusal("the payment {payment} is already taken out of {one.id}")
+      }
+    } else {
+      if pairs.has((one.id, other.id)) or pairs.has((other.id, one.id)) {
+        fail duplicate.refusal("{one.id} and {other.id} already have a row")
+      }
+
+      pairs.add((one.id, other.id))
+    }
   }
 }
 

@@ -127,3 +127,41 @@ test "every named payment counts once, in its keeper, whatever its documents" (
   amounts = effective_amounts(input.read_reports(filed), input.read_duplicates(rows))
   expect amounts.map((_, amount) => amount.units) == kept
 }
+
+// Each row is a report, the one that it's also in, an amount and a payment.
+fn amounts_after_named(rows: [Str]) -> List<Amount> {
+  text = "report,also_in,amount,payment,document\n" + rows.map(row => "{row},letter\n").join("")
+  effective_amounts(input.read_reports(reports), input.read_duplicates(text)).values()
+}
+
+test "different payments may go both ways between two reports, or round three" {
+  expect amounts_after_named(["A,B,10,p", "A,B,20,q", "B,A,5,r"]) == [70, 95, 300, 100]
+  expect amounts_after_named(["A,B,50,p", "B,C,50,q", "C,A,50,r"]) == [50, 50, 250, 100]
+}
+
+test "a named payment is as large as its largest row" {
+  expect amounts_after_named(["B,A,30,p", "C,A,60,p", "C,A,40,q"]) == [100, 70, 200, 100]
+  expect amounts_after_named(["B,A,30,p", "C,A,60,p", "C,A,40.01,q"]) fails Refusal { row: 4, .. }
+}
+
+test "named payments can't take more than a report has, or what it has to keep" {
+  expect amounts_after_named(["A,C,60,p", "A,C,40.01,q"]) fails Refusal { row: 3, .. }
+  expect amounts_after_named(["A,B,60,p", "B,C,40.01,q"]) fails Refusal { row: 2, .. }
+}
+
+test "names of payments match exactly, apart from the spaces around them" {
+  expect amounts_after_named(["A,B,10,p", "A,B,10,P"]) == [80, 100, 300, 100]
+  expect amounts_after_named(["A,B,10,p", "A,B,10, p "]) fails Refusal { row: 3, .. }
+}
+
+test "the first row that contradicts its payment is the one that's refused" {
+  row = each("A,B,1,p", "B,A,1,p", "B,C,1,p", "A,C,1,p")
+  expect amounts_after_named([
+    "A,B,1,p",
+    "A,C,1,q",
+    row,
+    "A,C,1,q",
+    "C,A,1,q",
+    "X,A,1,r",
+  ]) fails Refusal { row: 4, .. }
+}

@@ -1,5 +1,5 @@
-// A report has to keep enough for all the payments that are said to stay in it. Rows with one
-// document are taken to be about one payment, and rows with different documents not to be.
+// A report has to keep enough for all the payments that are said to stay in it. In a file with no
+// payment column, a row's document stands for the name of its payment.
 import ./input { Duplicate }
 import ./money { Amount, show }
 
@@ -36,6 +36,7 @@ pub spec fn cents_held(rows: [Duplicate], id: Str) -> Int {
   claim result >= 0
   claim result == 0 or any row in rows { row.also_in == id }
   claim every name: Text { cents_paid(rows, id, name) <= result }
+  claim every row in rows { row.also_in != id or row.amount.units <= result }
 
   last = rows.last() else return 0
   earlier = rows[..rows.size - 1]
@@ -73,7 +74,7 @@ pub fn check_room(rows: [Duplicate], kept: Map<Text, Amount>) {
 
     proof held_only_grows(rows, at + 1, row.also_in)
     edit total = held.get_or_insert(row.also_in, 0)
-    edit payment = payments.get_or_insert((row.also_in, row.document), 0)
+    edit payment = payments.get_or_insert((row.also_in, row.payment else row.document), 0)
     if row.amount <= payment { continue }
 
     left = kept[row.also_in]
@@ -87,5 +88,6 @@ pub fn check_room(rows: [Duplicate], kept: Map<Text, Amount>) {
 fn no_room_message(row: Duplicate, left: Amount) -> Text {
   message = "{row.also_in} keeps only {show(left)}, so it can't hold this payment"
   if row.amount > left { return message }
+  if row.payment is not none { return "{message} and the others that stay in it" }
   "{message} and those of other documents. Rows about one payment need the same document"
 }

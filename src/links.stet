@@ -1,6 +1,6 @@
-// A payment that's in three reports may be removed twice, and no more. The files don't say which
-// payment a row is about, so rows with one document are taken to be about one payment, and may not
-// link reports in a circle, whichever way each row points.
+// A payment that's in three reports may be removed twice, and no more. In a file with no payment
+// column, rows with one document are taken to be about one payment, and may not link reports in a
+// circle, whichever way each row points.
 import graph { UnionFind }
 import ./input { Duplicate }
 

@@ -20,7 +20,7 @@ data Options {
   permitted: cli.File,    // CSV of permitted lines: category, line
   returns: cli.File,      // CSV of declared income: return, line, amount
   reports: cli.File,      // CSV of reports: report, return, payer, category, amount, corrects
-  duplicates: cli.File?,  // CSV of double reporting: report, also_in, amount, document
+  duplicates: cli.File?,  // CSV of double reporting: report, also_in, amount, document, [payment]
   json: Bool,             // print the findings as JSON
 }
 

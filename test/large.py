@@ -24,11 +24,11 @@ def dollars(cents):
     return Decimal(cents).scaleb(-2)
 
 
-def check(name, uncovered_cents, **files):
+def check(name, uncovered_cents, headers=HEADERS, **files):
     command = [os.environ["PROGRAM"]]
     for file, rows in files.items():
         with open(f"{file}.csv", "w") as out:
-            print(HEADERS[file], file=out)
+            print(headers[file], file=out)
             out.writelines(",".join(map(str, row)) + "\n" for row in rows)
         command += [f"--{file}", f"{file}.csv"]
 
@@ -93,7 +93,20 @@ def many_groups(count):
           duplicates=[(n, n - 1, 1, "letter") for n in reversed(range(1, count))])
 
 
+def named_payments(count):
+    """Two card reports each repeat every fee, under one document, and the filer is a cent short."""
+    cards = ["PayCo", "Till"]
+    check("named payments", 1,
+          headers={**HEADERS, "duplicates": HEADERS["duplicates"] + ",payment"},
+          permitted=[("fees", "business"), ("card", "business")],
+          returns=[("ann", "business", dollars(200 * count - 1))],
+          reports=[(card, "ann", card, "card", 2 * count, "") for card in cards]
+          + [(n, "ann", "Acme", "fees", 2, "") for n in range(count)],
+          duplicates=[(card, n // 2, 1, "statement", n) for card in cards for n in range(2 * count)])
+
+
 many_returns(30_000 * SCALE)
 one_large_return(100_000 * SCALE)
 long_chains(50_000 * SCALE)
 many_groups(50_000 * SCALE)
+named_payments(25_000 * SCALE)

@@ -203,6 +203,45 @@ test "a payment may have two documents, and two reports may share two payments" 
   })
 }
 
+test "a mistyped correction can't cancel a stranger's report" with scenarios {
+  with_example(() => {
+    write_file("returns.csv", "return,line,amount\nann,business,0\nbo,business,1100")
+    write_reports("A1,ann,Acme,fees,9000,\nB1,bo,Mill,fees,500,\nB2,bo,Mill,fees,600,A1")
+    message = "A1 is Acme's report for ann, and one correction can't change both payer and return"
+    expect run_command(arguments) == refused("reports.csv:4: {message}")
+  })
+}
+
+test "two corrections in turn can change both the return and the payer" with scenarios {
+  with_example(() => {
+    write_file("returns.csv", "return,line,amount\nann,business,0\nbo,business,600")
+    write_reports("A1,ann,Acme,fees,900,\nA2,bo,Acme,fees,900,A1\nA3,bo,Mill,fees,600,A2")
+    expect run_command(arguments) == CommandResult {
+      stdout: """
+        Return ann: covered (effective 0.00, placed 0.00, uncovered 0.00)
+          Replaced  Amount  Corrected by
+          A1        900.00  A2
+
+          Line      Declared  Absorbed  Unused
+          business      0.00      0.00    0.00
+
+        Return bo: covered (effective 600.00, placed 600.00, uncovered 0.00)
+          Replaced  Amount  Corrected by
+          A2        900.00  A3
+
+          Report  Payer  Category  Effective  Placed on  Amount
+          A3      Mill   fees         600.00  business   600.00
+
+          Line      Declared  Absorbed  Unused
+          business    600.00    600.00    0.00
+
+        2 returns, 0 flagged (effective 600.00, placed 600.00, uncovered 0.00)
+
+        """,
+    }
+  })
+}
+
 test "a second file of reports doesn't silently replace the first" with scenarios {
   with_example(() => {
     expect run_command("{arguments} --reports reports.csv").exit_code == 2

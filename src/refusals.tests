@@ -47,7 +47,7 @@ fn choices(column: Str) -> List<Text> {
     "category" => ["fees", "card", "rent", ""]
     "line" => ["business", "other", "gifts", ""]
     "return" => ["ann", "bo", "cy", ""]
-    "payer" => ["Acme", ""]
+    "payer" => ["Acme", "Mill", ""]
     "amount" => ["1", "0", "2", "3", largest, "-1", "0.001", ""]
     "document" => ["letter", "invoice", ""]
     "payment" => ["p", "q", "P", "letter", ""]
@@ -111,7 +111,8 @@ fn bad_corrections(files: Files) -> List<Fault> {
       original = (reports.first_where(other => other[0] == original) else break)[5]
     }
 
-    not reports.any(other => other[0] == row[5]) or earlier.any(other => other[5] == row[5])
+    named = reports.first_where(other => other[0] == row[5]) else return true
+    (named[1] != row[1] and named[2] != row[2]) or earlier.any(other => other[5] == row[5])
   })
 }
 

@@ -15,13 +15,10 @@ SPEC.md is silent on these. Each says what the program does until the owner deci
    To audit a non-filer, give them a return with one line of 0.
 4. **Can a line hold a loss?** No. Lines are taken to be gross income, and a negative amount is
    refused, on a return or in a report.
-5. **May a correction come from another payer, or name another return?** Yes, since either may be
-   what was wrong. So a mistyped `corrects` cancels someone else's report, and only that report's
-   own return lists it as replaced. The alternative is to refuse a correction that changes both.
-6. **Is a declared line that isn't in the table a mistake in the files?** It may just be income that
+5. **Is a declared line that isn't in the table a mistake in the files?** It may just be income that
    no payer reports, so it's marked and not refused. A return that says "Business" for "business" is
    therefore flagged. The alternative is to have the table list every line, and refuse any other.
-7. **Should a damaged file that's still valid CSV be noticed?** It isn't. A file that's cut short in
+6. **Should a damaged file that's still valid CSV be noticed?** It isn't. A file that's cut short in
    its last cell, or between rows, is audited as it stands. Two stray quotes in one column, such as
    ditto marks, make one row of several, and the rest are lost. Refusing line breaks in cells would
    catch the quotes, and a control total for each file would catch both.
@@ -35,7 +32,8 @@ SPEC.md is silent on these. Each says what the program does until the owner deci
    than the best placement leaves.
 4. A group that's shown as evidence really does exceed all the lines available to it, by the amount
    shown. It lists just those lines, and shares no report or line with another group.
-5. A corrected report completely replaces its original.
+5. A corrected report completely replaces its original. No single correction replaces a report of
+   both another return and another payer.
 6. Only documented double reporting is removed, and the payment still counts once. Each named
    payment stays in exactly one report, which has room for it, and is taken once out of each other
    report that its rows name. README.md gives the limit of a file that names no payments.
@@ -51,8 +49,10 @@ SPEC.md is silent on these. Each says what the program does until the owner deci
 - A report's id is unique in the whole batch, and a return has each line once.
 - A report whose category isn't in the table is refused. A declared line that isn't in the table
   absorbs nothing, and is marked in the output.
-- A correction may change anything, even the return or the payer, and one for 0 withdraws a report.
-  A replaced report's return and category needn't exist.
+- A correction may change the return or the payer. One that changes both is refused at its own row,
+  but two corrections in turn can do that.
+- A correction may change the amount and the category, and one for 0 withdraws a report. A replaced
+  report's return and category needn't exist.
 - A correction may be corrected in its turn, and the order of rows doesn't matter. A missing
   original, two corrections of one report, and a circle of corrections are refused.
 - Double reporting is between two reports of one return, with a document that isn't blank. It can't

@@ -76,7 +76,7 @@ src/rules.stet states what they say of an audit.
 
 **Proved:**
 - Each return has one finding, which lists each standing report of that return once, and no other.
-  A corrected report is dropped whole.
+  A corrected report is dropped whole, and only for a correction with its return or its payer.
 - A report counts for what was filed, less exactly the double reporting that's documented against
   it. The report that's said to keep the payment is another one on the same return. It has enough
   left for all the payments that stay in it.
@@ -98,8 +98,9 @@ and these two cases lose one with no warning. Both are refused if the payments a
   B,C,100. With two documents they're refused. With one, they're accepted and leave 100. If they were
   really two payments, at least 200 was paid.
 
-Nor can the program tell whether a row or a correction names the right report, or a row the
-right payment.
+Nor can the program tell whether a row names the right report or payment. A mistyped `corrects` is
+refused if it names a report of both another payer and another return, but a mistyped id within one
+payer or one return goes unnoticed.
 
 **Checked on every run.** The search for a placement isn't proved. Its answer goes through a check,
 and the program stops without any findings if that fails. It's proved that in the findings from an

@@ -53,7 +53,7 @@ test "a gap in the office's files is refused, and not flagged" {
 }
 
 test "a correction replaces the amount, the category and the return" {
-  outcome = audit_of("ann,business,0\nbo,wages,7", "A,ann,Acme,fees,70,\nB,bo,Mill,salary,7,A")
+  outcome = audit_of("ann,business,0\nbo,wages,7", "A,ann,Acme,fees,70,\nB,bo,Acme,salary,7,A")
   expect outcome.totals == Totals { effective: 7, placed: 7, uncovered: 0 }
   expect outcome.returns[0].reports.is_empty()
   expect outcome.returns[0].replaced == [ReplacedReport { id: "A", amount: 70, corrected_by: "B" }]

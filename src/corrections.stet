@@ -5,11 +5,12 @@ pub spec fn is_corrected(reports: Reports, id: Str) -> Bool {
   any _, report in reports { report.corrects is some(original) and original == id }
 }
 
-// Each correction has an original that no other report corrects.
+// Each correction has an original of its own return or payer, which no other report corrects.
 pub spec fn has_own_originals(reports: Reports) -> Bool {
   every id, report in reports {
     if report.corrects is some(original) {
-      reports.has(original)
+      reports.get(original) is some(named)
+        and (named.return_id == report.return_id or named.payer == report.payer)
         and every other_id, other in reports { other.corrects != original or other_id == id }
     }
   }
@@ -66,15 +67,20 @@ fn corrected_ids(reports: Reports) -> Set<Text> {
 
     invariant every id, earlier in reports {
       if not _rest.has(id) and earlier.corrects is some(original) {
-        reports.has(original) and every other_id, other in reports {
-          _rest.has(other_id) or other.corrects != original or other_id == id
-        }
+        reports.get(original) is some(named)
+          and (named.return_id == earlier.return_id or named.payer == earlier.payer)
+          and every other_id, other in reports {
+            _rest.has(other_id) or other.corrects != original or other_id == id
+          }
       }
     }
 
     original = report.corrects else continue
-    if not reports.has(original) {
-      fail report.refusal("there's no report {original} to correct")
+    named =
+      reports.get(original) else fail report.refusal("there's no report {original} to correct")
+    if named.return_id != report.return_id and named.payer != report.payer {
+      whose = "{original} is {named.payer}'s report for {named.return_id}"
+      fail report.refusal("{whose}, and one correction can't change both payer and return")
     }
 
     if corrected.has(original) {

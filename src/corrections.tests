@@ -37,3 +37,15 @@ test "a circle of corrections can't make income vanish" {
 test "a circle with a way out is refused too" {
   expect standing_ids([("A", "B"), ("B", "A"), ("C", "B")]) fails Refusal { row: 4, .. }
 }
+
+test "a correction of a stranger's report is refused at its own row, wherever that is" {
+  (rows, row) = each(
+    ("B,A,bo,Mill A,,ann,Acme", 2),               // It comes first.
+    ("A,,ann,Acme B,A,bo,Mill C,B,bo,Mill", 3),   // It's corrected in its turn.
+    ("A,,ann,Acme B,A,bo,Mill C,A,ann,Acme", 3),  // The real correction comes later.
+    ("A,,ann,Acme B,A,bo,Acme C,B,ann,Mill", 4),  // It's only like the first of its chain.
+  )
+  text = "report,corrects,return,payer,category,amount\n"
+    + rows.words().map(cells => "{cells},fees,1\n").join("")
+  expect standing(input.read_reports(text)) fails Refusal { file: :reports, row, .. }
+}

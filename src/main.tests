@@ -242,6 +242,20 @@ test "two corrections in turn can change both the return and the payer" with sce
   })
 }
 
+test "ditto marks can't swallow a row, even in a column that's ignored" with scenarios {
+  with_example(() => {
+    message = "a cell can't hold a line break, so look for a stray quote"
+    write_file("returns.csv", "return,line,amount\nann,business,400\n")
+    write_reports("A,ann,Acme,fees,100,\nB,ann,\",fees,5000,\nC,ann,\",fees,300,\n")
+    expect run_command(arguments) == refused("reports.csv:3: {message}")
+
+    rows = "ann,rents,50,checked\nann,business,100,\"\nann,other,400,\"\n"
+    write_file("returns.csv", "return,line,amount,note\n{rows}")
+    write_reports("A,ann,Acme,fees,500,\n")
+    expect run_command(arguments) == refused("returns.csv:3: {message}")
+  })
+}
+
 test "a second file of reports doesn't silently replace the first" with scenarios {
   with_example(() => {
     expect run_command("{arguments} --reports reports.csv").exit_code == 2

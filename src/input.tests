@@ -129,3 +129,64 @@ test "the payment column can't be given twice" {
     message: "the header has more than one column called payment",
   }
 }
+
+// A header and three good rows. The first column is ignored.
+fn good_rows(file: InputFile, note: Str) -> List<List<Text>> {
+  (header, row) = match file {
+    :permitted => ("category,line", "fees,line#")
+    :returns => ("return,line,amount", "ann,line#,5")
+    :reports => ("report,return,payer,category,amount,corrects", "A#,ann,Acme,fees,5,")
+    :duplicates => ("report,also_in,amount,document,payment", "A#,B,5,letter,invoice")
+  }
+
+  [0, 1, 2, 3].map(at => {
+    cells = if at == 0 { header } else { row }
+    var with_note: List<Text> = [note]
+    for cell in cells.split(',') { with_note.push(cell.replace("#", "{at}")) }
+    with_note
+  })
+}
+
+fn refusal_of(file: InputFile, text: Str) -> Refusal? {
+  {
+    match file {
+      :permitted => _ = read_table(text)
+      :returns => _ = read_returns(text)
+      :reports => _ = read_reports(text)
+      :duplicates => _ = read_duplicates(text)
+    }
+  } catch refusal {
+    return refusal
+  }
+
+  none
+}
+
+// What's put around a cell to get a line break into it.
+table Damage  | before: Str | after: Str {
+  stray_quote | "\""        | ""
+  quoted_lf   | "\""        | "\n\""
+  quoted_cr   | "\"\r"      | "\""
+  quoted_crlf | "\""        | "\r\nx\""
+  unquoted_cr | ""          | "\r "
+}
+
+test "a file is refused at the first row with a line break in any cell" (
+  file: InputFile,
+  damage: [(u8, Damage)?; 4],
+) {
+  var rows = good_rows(file, each("note", `"a, ""b"""`))
+  for at, change in damage {
+    (position, kind) = change else continue
+    column = Int(position) % rows[at].size
+    rows[at][column] = "{kind.before}{rows[at][column]}{kind.after}"
+  }
+
+  ending = each("\n", "\r\n", "\n\n")
+  refusal = refusal_of(file, rows.map(row => row.join(",") + ending).join(""))
+  first = damage.find_where(change => change is not none)
+  expect refusal?.row == first.map(at => 1 + at * ending.count("\n"))
+  if refusal is some(found) {
+    expect found.file == file and found.message.ends_with("look for a stray quote")
+  }
+}

@@ -19,9 +19,7 @@ SPEC.md is silent on these. Each says what the program does until the owner deci
    no payer reports, so it's marked and not refused. A return that says "Business" for "business" is
    therefore flagged. The alternative is to have the table list every line, and refuse any other.
 6. **Should a damaged file that's still valid CSV be noticed?** It isn't. A file that's cut short in
-   its last cell, or between rows, is audited as it stands. Two stray quotes in one column, such as
-   ditto marks, make one row of several, and the rest are lost. Refusing line breaks in cells would
-   catch the quotes, and a control total for each file would catch both.
+   its last cell, or between rows, is audited as it stands.
 
 ## Rules that must always hold
 1. Every cent is accounted for: what's placed of a report and what's uncovered add up to its
@@ -37,12 +35,15 @@ SPEC.md is silent on these. Each says what the program does until the owner deci
 6. Only documented double reporting is removed, and the payment still counts once. Each named
    payment stays in exactly one report, which has room for it, and is taken once out of each other
    report that its rows name. README.md gives the limit of a file that names no payments.
+7. No row of a file is ever read as part of another row.
 
 ## Other rules
 - The first problem in the input stops the whole run, and no findings are printed.
 - Columns may be in any order and case, and extra ones are ignored. One that's read may only appear
   once. Ids, categories, lines, payments and documents must match exactly, apart from spaces around
   them.
+- A line break (CR or LF) inside any cell is refused, even in a header or an ignored column. The
+  refusal gives the line on which that row begins, and suggests looking for a stray quote.
 - An amount with a sign, a separator, an exponent or a fraction of a cent is refused, and so is a
   batch whose effective reports add up to more than 2^63 - 1 cents.
 - An amount with three digits after its dot is refused, since 12.000 may mean twelve thousand.

@@ -69,6 +69,8 @@ Each is CSV in UTF-8, with a header. Amounts are written as 1200 or 1200.50.
 row for each report that repeats it, all with the same `also_in`.
 
 Files that contradict each other are refused, with the file and row. NOTES.md has those rules.
+A line break inside a cell is refused too, since stray quotes could otherwise swallow rows. A file
+that's cut short, but is still valid CSV, goes unnoticed.
 
 ## How sure it is
 The proofs run from the rows that were read to the findings that are handed to the printer.
@@ -119,7 +121,7 @@ answer that passes:
 - That the program finishes without a panic, which includes the search passing its check.
 - That a group has no report needlessly, and that unrelated shortfalls are shown apart.
 - Reading the CSV files and their amounts, which rows are unreadable, and the file, row and words of
-  a refusal.
+  a refusal. That includes that no row is read as part of another.
 - A finding's lists of replaced reports and of removals.
 - Writing the findings as text or JSON, the exit code, and that a refusal prints nothing else.
 

@@ -118,7 +118,7 @@ type Sheet { file: InputFile, reader: csv.Reader, header: List<Text> }
 
 fn Sheet.new(file: InputFile, text: Str, columns: [Str]) -> Sheet {
   var reader = csv.reader(text, ',')
-  _ = reader.next() catch e { fail malformed(file, e) }
+  _ = read_row(file, edit reader)
   header = reader.row.map(name => unicode.trim(name).lower_ascii())
   sheet = Sheet { file, reader, header }
   for column in columns {
@@ -141,7 +141,7 @@ fn Sheet.has_column(self, column: Str) -> Bool {
 }
 
 fn Sheet.next(edit self) -> Bool {
-  has_row = @reader.next() catch e { fail malformed(@file, e) }
+  has_row = read_row(@file, edit @reader)
   if has_row and @reader.row.size != @header.size {
     fail @refusal("a row has a different number of cells than the header")
   }
@@ -169,6 +169,28 @@ fn Sheet.refusal(self, message: Str) -> Refusal {
   Refusal { file: @file, row: @reader.line, message }
 }
 
-fn malformed(file: InputFile, error: csv.ParseError) -> Refusal {
-  Refusal { file, row: error.line, message: "{error.kind.message()}" }
+const line_break_message = "a cell can't hold a line break, so look for a stray quote"
+
+// Returns false at the end of the file. CSV allows line breaks between quotes, but then two stray
+// ones, such as ditto marks, would make one row of several.
+fn read_row(file: InputFile, edit reader: csv.Reader) -> Bool {
+  has_row = reader.next() catch e { fail malformed(file, reader.line, e) }
+  if has_row and reader.row.any(cell => cell.has('\n') or cell.has('\r')) {
+    fail Refusal { file, row: reader.line, message: line_break_message }
+  }
+
+  has_row
+}
+
+// `row` is where the row begins. After a stray quote, the error may only be found far below it.
+fn malformed(file: InputFile, row: Int, error: csv.ParseError) -> Refusal {
+  message: Text = if error.line > row {
+    line_break_message
+  } else if error.kind is :unclosed_quote | :bare_cr {
+    "{error.kind.message()}, and {line_break_message}"
+  } else {
+    "{error.kind.message()}"
+  }
+
+  Refusal { file, row, message }
 }

@@ -80,7 +80,12 @@ test "a bad row is refused" {
     ("A,ann,Acme,fees,-5,", "-5 isn't an amount, such as 0, 1200 or 1200.50"),
     ("A,ann,Acme,fees,5", "a row has a different number of cells than the header"),
     ("A,ann,Acme,fees,5,,", "a row has a different number of cells than the header"),
-    ("A,ann,\"Acme,fees,5,", "a quote isn't closed"),
+    (
+      "A,ann,\"Acme,fees,5,",
+      "a quote isn't closed, and a cell can't hold a line break, so look for a stray quote",
+    ),
+    ("A,ann,Ac\"me,fees,5,", "an unquoted cell contains a quote"),
+    ("A,ann,\"\"Acme\r\nx\",fees,5,", "there's text after a cell's closing quote"),
   )
   expect read_reports(report_header + row) fails Refusal { file: :reports, row: 2, message }
 }
@@ -175,11 +180,12 @@ test "a file is refused at the first row with a line break in any cell" (
   file: InputFile,
   damage: [(u8, Damage)?; 4],
 ) {
+  unquoted = good_rows(file, "note")
   var rows = good_rows(file, each("note", `"a, ""b"""`))
   for at, change in damage {
     (position, kind) = change else continue
     column = Int(position) % rows[at].size
-    rows[at][column] = "{kind.before}{rows[at][column]}{kind.after}"
+    rows[at][column] = "{kind.before}{unquoted[at][column]}{kind.after}"
   }
 
   ending = each("\n", "\r\n", "\n\n")

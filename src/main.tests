@@ -264,12 +264,13 @@ test "a second file of reports doesn't silently replace the first" with scenario
 
 test "a name can't forge a heading or control the terminal" with scenarios {
   with_example(() => {
-    name = "\"x\nReturn cy: covered\u{1b}[2J\""
+    (separator, headings) = each(("\n", 0), ("\u{b}", 1))  // A line break is refused.
+    name = "\"x{separator}Return cy: covered\u{1b}[2J\""
     write_file("returns.csv", "return,line,amount\n{name},{name},5")
     write_reports("{name},{name},{name},fees,9,")
     output = run_command(arguments).stdout
-    expect output.lines().count(line => line.starts_with("Return")) == 1
-    expect not output.contains("\u{1b}")
+    expect output.lines().count(line => line.starts_with("Return")) == headings
+    expect not output.contains("\u{1b}") and not output.contains(separator)
   })
 }
 

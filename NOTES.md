@@ -1,26 +1,5 @@
 # Notes
 
-## Open questions
-SPEC.md is silent on these. Each says what the program does until the owner decides.
-
-1. **Does documented double reporting survive a correction?** The correction may or may not have
-   taken the repeated money out. Dropping the document could accuse an honest filer, and carrying it
-   over could hide income. So a document that names a replaced report is refused, and the office
-   restates it against the correction, or removes it.
-2. **Whose lines does a payment get, if it was reported under two categories?** Those of the report
-   that keeps it. The office chooses that report when it documents the double reporting. The
-   choice can decide the verdict: a fee paid by card and declared on a line that only fees may use
-   is flagged if the card report keeps it. The alternative is to allow the lines of both reports.
-3. **Is a report with no return a non-filer?** It could as well be a mistyped id, so it's refused.
-   To audit a non-filer, give them a return with one line of 0.
-4. **Can a line hold a loss?** No. Lines are taken to be gross income, and a negative amount is
-   refused, on a return or in a report.
-5. **Is a declared line that isn't in the table a mistake in the files?** It may just be income that
-   no payer reports, so it's marked and not refused. A return that says "Business" for "business" is
-   therefore flagged. The alternative is to have the table list every line, and refuse any other.
-6. **Should a damaged file that's still valid CSV be noticed?** It isn't. A file that's cut short in
-   its last cell, or between rows, is audited as it stands.
-
 ## Rules that must always hold
 1. Every cent is accounted for: what's placed of a report and what's uncovered add up to its
    effective amount.
@@ -46,10 +25,14 @@ SPEC.md is silent on these. Each says what the program does until the owner deci
   refusal gives the line on which that row begins, and suggests looking for a stray quote.
 - An amount with a sign, a separator, an exponent or a fraction of a cent is refused, and so is a
   batch whose effective reports add up to more than 2^63 - 1 cents.
+- Lines are gross income, so a negative amount is refused, on a return as in any other file.
 - An amount with three digits after its dot is refused, since 12.000 may mean twelve thousand.
 - A report's id is unique in the whole batch, and a return has each line once.
 - A report whose category isn't in the table is refused. A declared line that isn't in the table
-  absorbs nothing, and is marked in the output.
+  absorbs nothing, and is marked in the output but not refused. So a return that says "Business" for
+  "business" may be flagged.
+- A standing report with no return is refused. To audit a non-filer, give them a return with one
+  line of 0.
 - A correction may change the return or the payer. One that changes both is refused at its own row,
   but two corrections in turn can do that.
 - A correction may change the amount and the category, and one for 0 withdraws a report. A replaced
@@ -58,6 +41,9 @@ SPEC.md is silent on these. Each says what the program does until the owner deci
   original, two corrections of one report, and a circle of corrections are refused.
 - Double reporting is between two reports of one return, with a document that isn't blank. It can't
   remove more than a report has.
+- Double reporting that names a replaced report is refused. The office restates it against the
+  correction, or removes it.
+- A payment that's reported under two categories gets the lines of the report that keeps it.
 - `also_in` has to be left with enough for all the payments that stay in it. A payment is as large
   as its largest row, and different payments add up.
 - If the duplicates file has a `payment` column:

@@ -68,6 +68,10 @@ Each is CSV in UTF-8, with a header. Amounts are written as 1200 or 1200.50.
 `payment` says which of a return's payments the row is about, as in "invoice 17". Give a payment one
 row for each report that repeats it, all with the same `also_in`.
 
+A payment that's reported under two categories gets the lines of the report that keeps it, and that
+can decide the verdict. So `also_in` should be the report whose category best describes the payment:
+for a fee paid by card, the fee report.
+
 Files that contradict each other are refused, with the file and row. NOTES.md has those rules.
 A line break inside a cell is refused too, since stray quotes could otherwise swallow rows. A file
 that's cut short, but is still valid CSV, goes unnoticed.
@@ -127,4 +131,6 @@ answer that passes:
 
 The tests run drawn audits through the command, compare its JSON with a brute-force model, and
 compare every word and figure of its text with that JSON. A second model says which of a batch's
-random edits are refused, and at which row. A script runs large batches through the built program.
+random edits are refused, and at which row, with and without named payments. Other tests draw
+payments that have to count once, and stray quotes and line breaks that have to be refused. A script
+runs large batches through the built program.

@@ -4,7 +4,8 @@
 1. Every cent is accounted for: what's placed of a report and what's uncovered add up to its
    effective amount.
 2. No line absorbs more than was declared on it, and money only goes on lines that the office's
-   table permits.
+   table permits. An allowance for rounding only counts toward what the worklist calls unexplained,
+   and never changes what's placed or uncovered.
 3. Nobody is flagged for a shortfall that some permitted placement would remove, or for a cent more
    than the best placement leaves.
 4. A group that's shown as evidence really does exceed all the lines available to it, by the amount
@@ -15,6 +16,12 @@
    payment stays in exactly one report, which has room for it, and is taken once out of each other
    report that its rows name. README.md gives the limit of a file that names no payments.
 7. No row of a file is ever read as part of another row.
+8. Nobody is on the worklist for a cent that rounding and some permitted placement would explain.
+   Nobody whose unexplained amount is above 0 and reaches the minimum is left off it.
+9. A listed return's groups really exceed their lines and allowances by the amounts shown, which add
+   up to its unexplained amount.
+10. The worklist's summary counts each return once, and its uncovered total equals that of the
+    findings, to the cent.
 
 ## Other rules
 - The first problem in the input stops the whole run, and no findings are printed.
@@ -62,3 +69,15 @@
   that's shown depends on the order of the rows, but the shortfalls don't.
 - A group has just the reports that some best placement leaves partly uncovered. Groups that have a
   permitted line in common are shown as one.
+
+## Other rules of the worklist
+- A return is rounded if every amount that it declares is whole, counting lines that aren't in the
+  table. Each line of the table then has one allowance of `--rounding`, even a line with no row, for
+  the reports that are permitted on it. Other returns have no allowance.
+- The minimum goes by the whole return, and not by each group.
+- Listed returns are shown largest unexplained amount first, with ties in the order of their file.
+- A listed return's groups are those that the findings would have if its allowances had been
+  declared. Its reports and its lines that aren't in the table are in the order of their files.
+- `--rounding` and `--minimum` are read as an amount in a file is, so 0.490 is refused. Either is
+  refused without `--worklist`, even if it's 0, and so is a `--rounding` above 0.99. That's before
+  any file is read.

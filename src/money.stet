@@ -5,6 +5,8 @@ pub type Money = Decimal(2)
 // What a payer reported or a filer declared.
 pub type Amount = Money where it >= 0
 
+pub const largest = Amount.units(Int.max_value())
+
 // Reads an amount such as 1200 or 1200.50. An exponent is refused, since 1.23457E+11 is what a
 // spreadsheet leaves after it has dropped digits. So are three places, since 12.000 may mean twelve
 // thousand.

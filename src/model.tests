@@ -113,13 +113,13 @@ pub fn files_of(permits: [LineSet], declared: [[Cents; 4]], year: Year) -> Files
   }
 }
 
-fn audit_of(files: Files) -> Audit {
-  audit.audit(input.Batch {
+pub fn batch_of(files: Files) -> input.Batch {
+  input.Batch {
     office: input.read_table(files.permitted),
     returns: input.read_returns(files.returns),
     reports: input.read_reports(files.reports),
     duplicates: input.read_duplicates(files.duplicates),
-  })
+  }
 }
 
 // The most by which the reports that are confined to some set of lines exceed those lines.
@@ -202,5 +202,5 @@ test "an audit matches the model, whichever way round the rows are" (
     year.duplicate_rows.reverse()
   }
 
-  check_audit(audit_of(files_of(permits, declared, year)), permits, declared, year)
+  check_audit(audit.audit(batch_of(files_of(permits, declared, year))), permits, declared, year)
 }

@@ -1,0 +1,82 @@
+// What's left of one return's shortfall once rounding is set aside, and the evidence for it.
+import ./allowance { Rounding, allowance_for, with_allowances }
+import ./findings { Finding }
+import ./fit { best_fit }
+import ./money { Amount }
+import ./permitted { Table }
+import ./placement { Filing, Income }
+
+// --worklist --json prints these, so renaming a field in this file changes the output.
+// `reports` are those in the groups.
+pub data Assessment {
+  id: Text,
+  unexplained: Amount,
+  uncovered: Amount,
+  groups: List<UnexplainedGroup> = [],
+  reports: List<EffectiveReport> = [],
+  not_in_table: List<DeclaredLine>,
+}
+
+// Reports that together exceed every line available to them, even with those lines' allowances.
+pub data UnexplainedGroup {
+  reports: List<Text>,
+  lines: List<Text>,
+  effective: Amount,
+  declared: Amount,
+  allowance: Amount,
+  unexplained: Amount,
+}
+
+pub data EffectiveReport { id: Text, payer: Text, category: Text, effective: Amount }
+
+pub data DeclaredLine { line: Text, declared: Amount }
+
+// `finding` is the audit's, for a return that declares `declared`.
+pub fn assess(
+  office: Table,
+  declared: Map<Text, Amount>,
+  finding: Finding,
+  rounding: Rounding,
+) -> Assessment {
+  id = finding.id
+  uncovered = finding.totals.uncovered
+  not_in_table = finding.lines.filter_map(line => {
+    if line.is_in_table { none } else { DeclaredLine { line: line.line, declared: line.declared } }
+  })
+
+  if uncovered == 0 {
+    return Assessment { id, unexplained: 0, uncovered, not_in_table }
+  }
+
+  filing = Filing {
+    reports: finding.reports.map(report => Income {
+      category: report.category,
+      amount: report.effective,
+    }),
+    declared,
+  }
+
+  // The findings' groups won't do, since an allowance can free a report from its group.
+  allowance = allowance_for(declared, rounding)
+  best = best_fit(office, with_allowances(office, filing, allowance))
+  groups = best.shortfalls.map(group => UnexplainedGroup {
+    reports: group.reports.map(at => finding.reports[at].id),
+    lines: group.lines,
+    effective: group.reported,
+    declared: group.lines.sum(line => filing.declared_on(line)),
+    allowance: allowance * group.lines.size,
+    unexplained: group.excess(),
+  })
+
+  reports = best.shortfalls.flat_map(group => group.reports).sorted().map(at => {
+    report = finding.reports[at]
+    EffectiveReport {
+      id: report.id,
+      payer: report.payer,
+      category: report.category,
+      effective: report.effective,
+    }
+  })
+
+  Assessment { id, unexplained: best.uncovered, uncovered, groups, reports, not_in_table }
+}

@@ -4,6 +4,7 @@ import ./input { Batch }
 import ./model { Category, Files, LineSet }
 import ./money { Amount }
 import ./unexplained { Assessment, DeclaredLine, EffectiveReport, UnexplainedGroup }
+import ./worklist { Tally, Worklist }
 
 // Amounts are a few dollars, so that an allowance often decides the outcome.
 pub type Dollars = Int where 0 <= it <= 3
@@ -147,4 +148,35 @@ pub fn Season.assessment(self, at: Int, rounding: Pennies) -> Assessment {
       DeclaredLine { line: "l{line}", declared: Amount.units(try filer.row(line)) }
     }),
   }
+}
+
+pub fn Season.worklist(self, rounding: Pennies, minimum: Amount) -> Worklist {
+  var outcomes = ["listed", "small", "rounding", "covered", "all"].map(outcome => {
+    Tally { outcome, returns: 0, uncovered: 0, unexplained: 0 }
+  })
+
+  var returns = List<Assessment>()
+  for at in 0..@filers.size {
+    found = @assessment(at, rounding)
+    applies = [
+      found.unexplained > 0 and found.unexplained >= minimum,
+      found.unexplained > 0 and found.unexplained < minimum,
+      found.uncovered > 0 and found.unexplained == 0,
+      found.uncovered == 0,
+      true,
+    ]
+
+    for row in 0..5 {
+      if not applies[row] { continue }
+      outcomes[row].returns += 1
+      outcomes[row].uncovered += found.uncovered
+      outcomes[row].unexplained += found.unexplained
+    }
+
+    if applies[0] {
+      returns.insert(returns.count(other => other.unexplained >= found.unexplained), found)
+    }
+  }
+
+  Worklist { outcomes, returns }
 }

@@ -1,10 +1,12 @@
-// Writes an audit for a person to read.
+// Writes an audit or a worklist for a person to read.
 import printf
 import unicode { Align }
 import ./findings {
   Audit, FilledLine, Finding, PlacedReport, Removal, ReplacedReport, Shortfall, Totals,
 }
 import ./money { show }
+import ./unexplained { Assessment, DeclaredLine, EffectiveReport, UnexplainedGroup }
+import ./worklist { Tally }
 
 // Each return's text ends with a blank line.
 pub fn finding_text(finding: Finding) -> Text {
@@ -17,7 +19,7 @@ pub fn finding_text(finding: Finding) -> Text {
   if not finding.reports.is_empty() { sections.push(reports_table(finding.reports)) }
   sections.push(lines_table(finding.lines))
 
-  heading + sections.map(section => indented(section) + "\n").join("")
+  return_text(heading, sections)
 }
 
 pub fn summary_text(audit: Audit) -> Text {
@@ -87,6 +89,58 @@ fn lines_table(lines: [FilledLine]) -> Text {
   }
 
   unicode.format_table(rows, [:left, :right, :right, :right])
+}
+
+// A return on the worklist. Its text ends with a blank line.
+pub fn listed_text(listed: Assessment) -> Text {
+  amounts = "unexplained {show(listed.unexplained)} (uncovered {show(listed.uncovered)})"
+
+  var sections = listed.groups.map(group => group_text(group))
+  sections.push(effective_table(listed.reports))
+  if not listed.not_in_table.is_empty() { sections.push(unknown_lines_table(listed.not_in_table)) }
+
+  return_text(sentence("Return {listed.id}: {amounts}"), sections)
+}
+
+pub fn outcomes_table(outcomes: [Tally]) -> Text {
+  var rows: List<List<Text>> = [["Outcome", "Returns", "Uncovered", "Unexplained"]]
+  for row in outcomes {
+    rows.push([row.outcome, row.returns.with_commas(), show(row.uncovered), show(row.unexplained)])
+  }
+
+  unicode.format_table(rows, [:left, :right, :right, :right])
+}
+
+fn group_text(group: UnexplainedGroup) -> Text {
+  reports = group.reports.join(", ")
+  lines = group.lines.join(", ")
+  rows: List<List<Text>> = [
+    ["Reported", show(group.effective), "in {reports}"],
+    ["Declared", show(group.declared), "on every line available: {lines}"],
+    ["Allowance", show(group.allowance), "for rounding"],
+    ["Unexplained", show(group.unexplained), "which no permitted placement removes"],
+  ]
+
+  unicode.format_table(rows, [:left, :right])
+}
+
+fn effective_table(reports: [EffectiveReport]) -> Text {
+  var rows: List<List<Text>> = [["Report", "Payer", "Category", "Effective"]]
+  for report in reports {
+    rows.push([report.id, report.payer, report.category, show(report.effective)])
+  }
+
+  unicode.format_table(rows, [:left, :left, :left, :right])
+}
+
+fn unknown_lines_table(lines: [DeclaredLine]) -> Text {
+  var rows: List<List<Text>> = [["Not in the table", "Declared"]]
+  for line in lines { rows.push([line.line, show(line.declared)]) }
+  unicode.format_table(rows, [:left, :right])
+}
+
+fn return_text(heading: Str, sections: [Text]) -> Text {
+  heading + sections.map(section => indented(section) + "\n").join("")
 }
 
 // Names come from the files, so one must not be able to forge a heading or control the terminal.

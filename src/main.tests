@@ -1,6 +1,7 @@
 // These tests run the real main on a simulated machine.
 import server/scenarios { CommandResult, run_command, start_command, write_file }
 import ./model { Cents, Event, LineSet }
+import ./season { Pennies, Season }
 import ./wording
 
 const example: [(Str, [u8])] = embed "../example/"
@@ -16,6 +17,13 @@ fn refused(message: Str) -> CommandResult {
 
 fn write_reports(rows: Str) {
   write_file("reports.csv", "report,return,payer,category,amount,corrects\n{rows}")
+}
+
+fn write_files(files: model.Files) {
+  write_file("permitted.csv", files.permitted)
+  write_file("returns.csv", files.returns)
+  write_file("reports.csv", files.reports)
+  write_file("duplicates.csv", files.duplicates)
 }
 
 test "the example flags one return" with scenarios {
@@ -72,10 +80,7 @@ test "the JSON matches the model, and the text and the exit code say the same" (
   year = model.year_of(events)
   files = model.files_of(permits, declared, year)
   with_example(() => {
-    write_file("permitted.csv", files.permitted)
-    write_file("returns.csv", files.returns)
-    write_file("reports.csv", files.reports)
-    write_file("duplicates.csv", files.duplicates)
+    write_files(files)
 
     as_json = run_command("{all_arguments} --json")
     outcome = json.decode<Audit>(as_json.stdout) catch e { panic("it prints JSON: {e}") }
@@ -272,7 +277,7 @@ test "a name can't forge a heading or control the terminal" with scenarios {
     name = "\"x{separator}Return cy: covered\u{1b}[2J\""
     write_file("returns.csv", "return,line,amount\n{name},{name},5")
     write_reports("{name},{name},{name},fees,9,")
-    output = run_command(arguments).stdout
+    output = run_command(arguments + each("", " --worklist")).stdout
     expect output.lines().count(line => line.starts_with("Return")) == headings
     expect not output.contains("\u{1b}") and not output.contains(separator)
   })
@@ -292,6 +297,11 @@ test "damaged input is either audited or refused" (file: u8, position: u16, new_
     expect ran.exit_code <= 2
     expect (ran.exit_code == 2) == ran.stdout.is_empty()
       and (ran.exit_code < 2) == ran.stderr.is_empty()
+
+    // The worklist refuses the same batches, in the same words.
+    listed = run_command("{all_arguments} --worklist")
+    expect listed.exit_code == ran.exit_code and listed.stderr == ran.stderr
+    expect listed.stdout.is_empty() == ran.stdout.is_empty()
   })
 }
 
@@ -593,5 +603,25 @@ test "--rounding and --minimum are 0 if they're left out" with scenarios {
     ran = run_worklist_of("", ["ann,wages,100"], ["A1,ann,Mill,salary,100.01,"])
     expect ran.exit_code == 1
     expect ran.stdout.starts_with("Return ann: unexplained 0.01 (uncovered 0.01)\n")
+  })
+}
+
+test "the worklist's JSON, text and exit code match the model" (
+  drawn: Season,
+  rounding: Pennies,
+  cents: u8,
+) with scenarios {
+  minimum = Amount.units(cents)
+  expected = drawn.worklist(rounding, minimum)
+  command = "{all_arguments} --worklist --rounding {Amount.units(rounding)} --minimum {minimum}"
+  with_example(() => {
+    write_files(drawn.files())
+    exit_code: u8 = if expected.outcomes[0].returns > 0 { 1 } else { 0 }
+    expect run_command("{command} --json")
+      == CommandResult { exit_code, stdout: json.encode(expected) + "\n" }
+
+    as_text = run_command(command)
+    expect wording.single_spaced(as_text.stdout) == wording.worklist_lines(expected)
+    expect as_text.exit_code == exit_code
   })
 }

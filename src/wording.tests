@@ -1,7 +1,9 @@
-// What the text output should say of an audit, word for word, as README.md shows it. It shares no
+// What the text output should say of an audit or a worklist, word for word. It shares no
 // code with display.stet. The padding is left to test/example.out.
 import ./findings { Audit, Finding, Totals }
 import ./money { Amount }
+import ./unexplained { Assessment }
+import ./worklist { Worklist }
 
 // The lines that aren't blank, with one space between their words.
 pub fn single_spaced(text: Str) -> List<Text> {
@@ -62,6 +64,41 @@ fn finding_lines(finding: Finding) -> List<Text> {
     mark = if line.is_in_table { "" } else { " (not in the table)" }
     figures = "{figure(line.declared)} {figure(line.absorbed)} {figure(line.unused)}"
     lines.push("{line.line} {figures}{mark}")
+  }
+
+  lines
+}
+
+pub fn worklist_lines(list: Worklist) -> List<Text> {
+  var lines = list.returns.flat_map(listed => listed_lines(listed))
+  lines.push("Outcome Returns Uncovered Unexplained")
+  for row in list.outcomes {
+    lines.push("{row.outcome} {row.returns} {figure(row.uncovered)} {figure(row.unexplained)}")
+  }
+
+  lines
+}
+
+fn listed_lines(listed: Assessment) -> List<Text> {
+  amounts = "unexplained {figure(listed.unexplained)} (uncovered {figure(listed.uncovered)})"
+  var lines: List<Text> = ["Return {listed.id}: {amounts}"]
+  for group in listed.groups {
+    lines.push("Reported {figure(group.effective)} in {group.reports.join(", ")}")
+    lines.push(
+      "Declared {figure(group.declared)} on every line available: {group.lines.join(", ")}"
+    )
+    lines.push("Allowance {figure(group.allowance)} for rounding")
+    lines.push("Unexplained {figure(group.unexplained)} which no permitted placement removes")
+  }
+
+  lines.push("Report Payer Category Effective")
+  for report in listed.reports {
+    lines.push("{report.id} {report.payer} {report.category} {figure(report.effective)}")
+  }
+
+  for at, line in listed.not_in_table {
+    if at == 0 { lines.push("Not in the table Declared") }
+    lines.push("{line.line} {figure(line.declared)}")
   }
 
   lines

@@ -1,10 +1,17 @@
 // What's left of one return's shortfall once rounding is set aside, and the evidence for it.
-import ./allowance { Rounding, allowance_for, with_allowances }
-import ./findings { Finding }
-import ./fit { best_fit }
+import ./allowance {
+  Rounding, allowance_for, has_allowances, is_permitted_with, same_placements, with_allowances,
+}
+import ./findings { Finding, PlacedReport }
+import ./fit { Fit, best_fit, is_sound }
 import ./money { Amount }
 import ./permitted { Table }
-import ./placement { Filing, Income }
+import ./placement { Filing, Income, Share, is_permitted }
+import ./rules
+import ./shortfall { Group, cents_reported, cents_uncovered, is_accurate }
+import ./worklist_rules
+
+part proofs/unexplained
 
 // --worklist --json prints these, so renaming a field in this file changes the output.
 // `reports` are those in the groups.
@@ -38,6 +45,11 @@ pub fn assess(
   finding: Finding,
   rounding: Rounding,
 ) -> Assessment {
+  proved require finding.reports.all_distinct(report => report.id)
+  proved require finding.totals.effective.units
+    == finding.reports.sum(report => report.effective.units)
+  claim worklist_rules.is_right_assessment(office, declared, finding, rounding, result)
+
   id = finding.id
   uncovered = finding.totals.uncovered
   not_in_table = finding.lines.filter_map(line => {
@@ -58,7 +70,8 @@ pub fn assess(
 
   // The findings' groups won't do, since an allowance can free a report from its group.
   allowance = allowance_for(declared, rounding)
-  best = best_fit(office, with_allowances(office, filing, allowance))
+  eased = with_allowances(office, filing, allowance)
+  best = best_fit(office, eased)
   groups = best.shortfalls.map(group => UnexplainedGroup {
     reports: group.reports.map(at => finding.reports[at].id),
     lines: group.lines,
@@ -77,6 +90,16 @@ pub fn assess(
       effective: report.effective,
     }
   })
+
+  prove worklist_rules.is_least_left(office, filing, allowance.units, best.uncovered.units) by {
+    best_is_least(office, filing, allowance.units, eased, best)
+  }
+
+  prove worklist_rules.has_true_groups(
+    office, declared, allowance.units, finding.reports, groups,
+  ) by {
+    named_groups_are_true(office, filing, allowance.units, eased, finding.reports, best, groups)
+  }
 
   Assessment { id, unexplained: best.uncovered, uncovered, groups, reports, not_in_table }
 }

@@ -2,7 +2,7 @@
 import json { Json }
 import ./allowance { Rounding }
 import ./audit { audit }
-import ./input { Batch }
+import ./input { Batch, is_keyed_by_id }
 import ./money { Amount }
 import ./unexplained { Assessment, assess }
 
@@ -18,6 +18,8 @@ pub data Tally { outcome: Text, returns: Int, uncovered: Amount, unexplained: Am
 pub type Outcome = listed | small | rounding | covered
 
 pub fn draw_up(batch: Batch, rounding: Rounding, minimum: Amount) -> Worklist {
+  proved require is_keyed_by_id(batch.reports)
+
   var assessments = List<Assessment>()
   for at, finding in audit(batch).returns {
     assessments.push(assess(batch.office, batch.returns.value_at(at), finding, rounding))

@@ -125,13 +125,22 @@ fn run_worklist(options: Options) -> u8 {
 }
 
 fn main() -> u8 {
-  // What's printed is the audit of the files that were read, with nothing changed on the way.
+  // What's printed is the audit or the worklist of the files that were read, with nothing changed
+  // on the way.
   claim before audit.audit(batch) {
     any read_batch(_) returned given { identical(batch, given) }
   }
 
   claim before print_audit(printed, _) {
     any audit.audit(_) returned found { printed == found }
+  }
+
+  claim before worklist.draw_up(batch, _, _) {
+    any read_batch(_) returned given { identical(batch, given) }
+  }
+
+  claim before print_worklist(printed, _) {
+    any worklist.draw_up(_, _, _) returned drawn_up { printed == drawn_up }
   }
 
   options = cli.read<Options>("coverage", reject_repeats: true) catch e { return cli.report(e) }

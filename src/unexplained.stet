@@ -49,6 +49,8 @@ pub fn assess(
   proved require finding.totals.effective.units
     == finding.reports.sum(report => report.effective.units)
   claim worklist_rules.is_right_assessment(office, declared, finding, rounding, result)
+  claim result.uncovered == finding.totals.uncovered
+  claim result.uncovered > 0 or result.unexplained == 0
 
   id = finding.id
   uncovered = finding.totals.uncovered

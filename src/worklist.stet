@@ -5,6 +5,10 @@ import ./audit { audit }
 import ./input { Batch, is_keyed_by_id }
 import ./money { Amount }
 import ./unexplained { Assessment, assess }
+import ./worklist_rules {
+  adds_up, assesses_each_return, is_right_assessment, is_right_summary, is_right_worklist, is_tally,
+  lists_the_right_returns,
+}
 
 pub data Worklist { outcomes: List<Tally>, returns: List<Assessment> }
 
@@ -19,12 +23,31 @@ pub type Outcome = listed | small | rounding | covered
 
 pub fn draw_up(batch: Batch, rounding: Rounding, minimum: Amount) -> Worklist {
   proved require is_keyed_by_id(batch.reports)
+  claim if audit(batch) returns found {
+    succeeds and is_right_worklist(batch, found, rounding, minimum, result)
+  } else {
+    fails
+  }
 
+  audited = audit(batch)
   var assessments = List<Assessment>()
-  for at, finding in audit(batch).returns {
+  for at, finding in audited.returns {
+    invariant assessments.size == at and every done, assessment in assessments {
+      is_right_assessment(
+        batch.office,
+        batch.returns.value_at(done),
+        audited.returns[done],
+        rounding,
+        assessment,
+      )
+        and assessment.uncovered == audited.returns[done].totals.uncovered
+        and (assessment.uncovered > 0 or assessment.unexplained == 0)
+    }
+
     assessments.push(assess(batch.office, batch.returns.value_at(at), finding, rounding))
   }
 
+  prove assesses_each_return(batch, audited, rounding, assessments)
   outcomes = summary(assessments, minimum)
   Worklist { outcomes, returns: listed_returns(assessments, minimum) }
 }
@@ -42,6 +65,9 @@ fn outcome_of(assessment: Assessment, minimum: Amount) -> Outcome {
 }
 
 fn summary(assessments: [Assessment], minimum: Amount) -> List<Tally> {
+  proved require every one in assessments { one.uncovered > 0 or one.unexplained == 0 }
+  claim is_right_summary(assessments, minimum, result) and adds_up(result)
+
   var rows = Outcome.all.map(outcome => {
     tally(outcome.name, assessments, assessment => outcome_of(assessment, minimum) == outcome)
   })
@@ -51,6 +77,8 @@ fn summary(assessments: [Assessment], minimum: Amount) -> List<Tally> {
 }
 
 fn tally(outcome: Str, assessments: [Assessment], counts: fn(Assessment) -> Bool) -> Tally {
+  claim is_tally(result, outcome, assessments, counts)
+
   var row = Tally { outcome, returns: 0, uncovered: 0, unexplained: 0 }
   for assessment in assessments {
     if not counts(assessment) { continue }
@@ -63,6 +91,9 @@ fn tally(outcome: Str, assessments: [Assessment], counts: fn(Assessment) -> Bool
 }
 
 fn listed_returns(take assessments: List<Assessment>, minimum: Amount) -> List<Assessment> {
+  proved require every one in assessments { one.uncovered > 0 or one.unexplained == 0 }
+  claim lists_the_right_returns(old assessments, minimum, result)
+
   var listed = assessments.into_filtered(assessment => outcome_of(assessment, minimum) == :listed)
   listed.sort_by_int(assessment => -assessment.unexplained.units)  // Ties keep their order.
   listed

@@ -1,12 +1,113 @@
 // The rules of NOTES.md, said of a worklist as it's printed. Nothing here is run.
 import ./allowance { is_permitted_with }
-import ./findings { Finding, PlacedReport }
+import ./findings { Audit, Finding, PlacedReport }
+import ./input { Batch }
 import ./money { Amount }
 import ./permitted { Table }
 import ./placement { Filing, Income, Share }
 import ./rules { cents_declared, cents_in_report }
 import ./shortfall { cents_uncovered }
 import ./unexplained { Assessment, UnexplainedGroup }
+import ./worklist { Tally, Worklist }
+
+// `audit` has the batch's findings. The list and the summary come from one right assessment of each
+// return.
+pub spec fn is_right_worklist(
+  batch: Batch,
+  audit: Audit,
+  rounding: Amount,
+  minimum: Amount,
+  list: Worklist,
+) -> Bool {
+  (any assessments: List<Assessment> {
+    assesses_each_return(batch, audit, rounding, assessments)
+      and lists_the_right_returns(assessments, minimum, list.returns)
+      and is_right_summary(assessments, minimum, list.outcomes)
+  })
+    and adds_up(list.outcomes)
+    and list.outcomes[4].returns == batch.returns.size
+    and list.outcomes[4].uncovered == audit.totals.uncovered
+}
+
+pub spec fn assesses_each_return(
+  batch: Batch,
+  audit: Audit,
+  rounding: Amount,
+  assessments: [Assessment],
+) -> Bool {
+  assessments.size == audit.returns.size
+    and assessments.size == batch.returns.size
+    and every at, assessment in assessments {
+      is_right_assessment(
+        batch.office,
+        batch.returns.value_at(at),
+        audit.returns[at],
+        rounding,
+        assessment,
+      )
+    }
+}
+
+// Rule 8, with the order of the list.
+pub spec fn lists_the_right_returns(
+  assessments: [Assessment],
+  minimum: Amount,
+  listed: [Assessment],
+) -> Bool {
+  due = assessments.filter(one => one.unexplained > 0 and one.unexplained >= minimum)
+  is_permutation(listed, due)
+    and listed.sorted((a, b) => a.unexplained > b.unexplained)
+    and keeps_ties(listed, due, (a, b) => a.unexplained > b.unexplained)
+}
+
+pub spec fn is_right_summary(assessments: [Assessment], minimum: Amount, rows: [Tally]) -> Bool {
+  rows.size == 5
+    and is_tally(
+      rows[0],
+      "listed",
+      assessments,
+      one => one.unexplained > 0 and one.unexplained >= minimum,
+    )
+    and is_tally(rows[1], "small", assessments, one => 0 < one.unexplained < minimum)
+    and is_tally(
+      rows[2],
+      "rounding",
+      assessments,
+      one => one.uncovered > 0 and one.unexplained == 0,
+    )
+    and is_tally(rows[3], "covered", assessments, one => one.uncovered == 0)
+    and is_tally(rows[4], "all", assessments, _ => true)
+}
+
+pub spec fn is_tally(
+  row: Tally,
+  outcome: Str,
+  assessments: [Assessment],
+  counts: fn(Assessment) -> Bool,
+) -> Bool {
+  row.outcome == outcome
+    and row.returns == assessments.sum(one => if counts(one) { 1 } else { 0 })
+    and row.uncovered.units
+      == assessments.sum(one => if counts(one) { one.uncovered.units } else { 0 })
+    and row.unexplained.units
+      == assessments.sum(one => if counts(one) { one.unexplained.units } else { 0 })
+}
+
+// Rule 10. The four outcomes add up to the row for all returns.
+pub spec fn adds_up(rows: [Tally]) -> Bool {
+  rows is [listed, small, rounding, covered, all]
+    and listed.returns + small.returns + rounding.returns + covered.returns == all.returns
+    and listed.uncovered.units
+        + small.uncovered.units
+        + rounding.uncovered.units
+        + covered.uncovered.units
+      == all.uncovered.units
+    and listed.unexplained.units
+        + small.unexplained.units
+        + rounding.unexplained.units
+        + covered.unexplained.units
+      == all.unexplained.units
+}
 
 // The assessment is right for a return that has this finding, and declares `declared`.
 pub spec fn is_right_assessment(

@@ -8,7 +8,7 @@ import ./money { Amount }
 import ./permitted { Table }
 import ./placement { Filing, Income, Share, is_permitted }
 import ./rules
-import ./shortfall { Group, cents_reported, cents_uncovered, is_accurate }
+import ./shortfall { Group, cents_uncovered, is_accurate }
 import ./worklist_rules
 
 part proofs/unexplained

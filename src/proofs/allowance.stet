@@ -36,7 +36,6 @@ pub proof fn same_placements(
         share => if share.line == line { share.amount.units } else { 0 },
         share => if share.report < filing.reports.size { share.amount.units } else { 0 },
       )
-      cases any share in shares { share.line == line }
     }
   }
 }
@@ -48,10 +47,5 @@ proof fn placed_within_reports(filing: Filing, shares: [Share], count: Int) {
   claim shares.sum(share => if share.report < count { share.amount.units } else { 0 })
     <= filing.reports[..count].sum(report => report.amount.units)
 
-  if count > 0 {
-    placed_within_reports(filing, shares, count - 1)
-    prove shares.sum(share => if share.report < count { share.amount.units } else { 0 })
-      == shares.sum(share => if share.report < count - 1 { share.amount.units } else { 0 })
-        + cents_placed(shares, count - 1)
-  }
+  if count > 0 { placed_within_reports(filing, shares, count - 1) }
 }

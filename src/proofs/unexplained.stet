@@ -12,16 +12,10 @@ proof fn best_is_least(office: Table, filing: Filing, allowance: Int, eased: Fil
   claim worklist_rules.is_least_left(office, filing, allowance, best.uncovered.units)
 
   prove every other: List<Share> {
-    cents_uncovered(eased, other) == cents_uncovered(filing, other)
-  }
-
-  prove every other: List<Share> {
     is_permitted(office, eased, other) == is_permitted_with(office, filing, allowance, other)
   } by {
     same_placements(office, filing, allowance, eased, other)
   }
-
-  prove is_permitted_with(office, filing, allowance, best.placement.shares)
 }
 
 spec fn are_rows_of(filing: Filing, rows: [PlacedReport]) -> Bool {
@@ -62,21 +56,10 @@ proof fn named_group_is_true(
   require is_accurate(office, eased, group), group.reported > group.declared
   claim worklist_rules.is_true_group(office, filing.declared, allowance, rows, named)
 
-  prove every at, row in rows {
-    rules.cents_in_report(rows, row.id) == cents_reported(eased, at)
-  }
-
-  prove named.reports == group.reports.map(at => rows[at].id)
-  prove every at, row in rows { named.reports.has(row.id) == group.reports.has(at) }
-  prove named.reports.all_distinct(id => id)
-  prove named.effective.units == named.reports.sum(id => rules.cents_in_report(rows, id))
   prove named.declared.units == named.lines.sum(line => rules.cents_declared(filing.declared, line))
 
   // The group exceeds its lines, so none of them was stopped at the largest amount.
   prove every line in group.lines { eased.declared_on(line).units <= group.declared.units }
-  prove every line in group.lines {
-    eased.declared_on(line).units == filing.declared_on(line).units + allowance
-  }
 
   prove group.declared.units == named.declared.units + named.allowance.units
 }

@@ -55,6 +55,54 @@ instead of B3.
 code is 0 if every return is covered, 1 if any is flagged, 2 if the input is refused, and 3 if output
 was lost. A million reports take about 4 seconds and 1 GB of memory.
 
+## The worklist
+Most people file in whole dollars, while payers report cents, so the findings flag many honest
+filers for a few cents. `--worklist` prints just the returns worth opening in their place, largest
+first. Two options go with it. Each is an amount as in the files, and 0 if it's left out.
+- `--rounding` is how much rounding may have taken off one line, up to 0.99. Use 0.49, or 0.99 where
+  filers drop the cents.
+- `--minimum` is the least that's worth pursuing on one return.
+
+With `--worklist --rounding 0.49 --minimum 50`, the example prints:
+
+```text
+Return bo: unexplained 1,499.27 (uncovered 1,500.25)
+  Reported     14,500.25  in B2, B3
+  Declared     13,000.00  on every line available: business, rents
+  Allowance         0.98  for rounding
+  Unexplained   1,499.27  which no permitted placement removes
+
+  Report  Payer     Category  Effective
+  B2      PayCo     card       9,500.25
+  B3      Lettings  rent       5,000.00
+
+Outcome   Returns  Uncovered  Unexplained
+listed          1   1,500.25     1,499.27
+small           0       0.00         0.00
+rounding        0       0.00         0.00
+covered         1       0.00         0.00
+all             2   1,500.25     1,499.27
+```
+
+If every amount that a return declares is whole, each line of the table has an *allowance* of
+`--rounding`, even a line with no row. What's *unexplained* is the least that any permitted placement
+would leave uncovered, if each line could take its allowance on top of what's declared.
+
+| Outcome | The return has |
+|-|-|
+| listed | something unexplained, which reaches the minimum |
+| small | something unexplained, but less than the minimum |
+| rounding | something uncovered, but nothing unexplained |
+| covered | nothing uncovered |
+
+A listed return also shows its declared lines that aren't in the table, since a misspelled line can
+put an honest filer on top. `--json` prints the same worklist, with the fields in src/worklist.stet
+and src/unexplained.stet. The exit code is 1 if any return is listed, and otherwise 0, with 2 and 3
+as above.
+
+A million reports take 2 to 3 seconds, or up to about 8 if they're all on one return. A return whose
+shortfall can be passed along a chain of thousands of lines is slower: 20,000 lines take 12 seconds.
+
 ## The files
 Each is CSV in UTF-8, with a header. Amounts are written as 1200 or 1200.50.
 
@@ -68,6 +116,11 @@ Each is CSV in UTF-8, with a header. Amounts are written as 1200 or 1200.50.
 `payment` says which of a return's payments the row is about, as in "invoice 17". Give a payment one
 row for each report that repeats it, all with the same `also_in`.
 
+Two slips give no warning, and can take a payment out twice or lose one:
+- A misspelled `payment` header, such as `payments`, is an ignored column. The file then goes by its
+  documents, as if it named no payments.
+- Names have to match exactly, so "Invoice 1" and "invoice 1" are two payments.
+
 A payment that's reported under two categories gets the lines of the report that keeps it, and that
 can decide the verdict. So `also_in` should be the report whose category best describes the payment:
 for a fee paid by card, the fee report.
@@ -77,8 +130,8 @@ A line break inside a cell is refused too, since stray quotes could otherwise sw
 that's cut short, but is still valid CSV, goes unnoticed.
 
 ## How sure it is
-The proofs run from the rows that were read to the findings that are handed to the printer.
-src/rules.stet states what they say of an audit.
+The proofs run from the rows that were read to the findings or the worklist that's handed to the
+printer. src/rules.stet states what they say of an audit, and src/worklist_rules.stet of a worklist.
 
 **Proved:**
 - Each return has one finding, which lists each standing report of that return once, and no other.
@@ -92,7 +145,7 @@ src/rules.stet states what they say of an audit.
   remove it as many times as it was reported.
 - Once its rows are read, a batch is refused if it breaks one of NOTES.md's rules on corrections,
   double reporting, missing returns, unknown categories or the largest total, and for no other
-  reason.
+  reason. The worklist refuses the same batches.
 
 **Where the proof stops:** a file with no `payment` column doesn't say which payment a row is about,
 so the program goes by the row's document. It then isn't proved that every payment still counts once,
@@ -121,16 +174,31 @@ answer that passes:
   amount shown. No two groups share a report or a line, and their shortfalls add up to what's
   uncovered.
 
+The worklist searches again, with the allowances, and that answer goes through the same check. It's
+proved that in a worklist from answers that pass:
+- A return's unexplained amount is what some permitted placement leaves with the allowances, and
+  none leaves less. Only a return whose amounts are all whole has allowances.
+- The returns that are listed are just those whose unexplained amount is above 0 and reaches the
+  minimum. They're largest first, with ties in the order of their file.
+- Each group lists exactly the lines that its reports may use, and exceeds them and their allowances
+  by the amount shown. No two groups share a report or a line, and they add up to what's unexplained.
+- The summary counts each return once, under its outcome, with the right totals. Its uncovered total
+  is that of the findings.
+
 **Only tested:**
 - That the program finishes without a panic, which includes the search passing its check.
 - That a group has no report needlessly, and that unrelated shortfalls are shown apart.
 - Reading the CSV files and their amounts, which rows are unreadable, and the file, row and words of
   a refusal. That includes that no row is read as part of another.
 - A finding's lists of replaced reports and of removals.
-- Writing the findings as text or JSON, the exit code, and that a refusal prints nothing else.
+- The order of a listed return's groups, and its lists of reports and of lines not in the table.
+- Reading `--rounding` and `--minimum`, and that those are the amounts that the worklist goes by.
+- Writing the findings or the worklist as text or JSON, the exit code, and that a refusal prints
+  nothing else.
 
 The tests run drawn audits through the command, compare its JSON with a brute-force model, and
 compare every word and figure of its text with that JSON. A second model says which of a batch's
 random edits are refused, and at which row, with and without named payments. Other tests draw
-payments that have to count once, and stray quotes and line breaks that have to be refused. A script
-runs large batches through the built program.
+payments that have to count once, and stray quotes and line breaks that have to be refused. A third model
+works out the worklist of drawn seasons, which the command's JSON and text have to match. A script
+runs large batches through the built program, with and without `--worklist`.

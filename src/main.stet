@@ -30,8 +30,6 @@ data Options {
   rounding: RoundingOption?,  // what rounding may have taken off one line, up to 0.99 (default 0)
   minimum: AmountOption?,  // the least that's worth pursuing on one return (default 0)
 }
-  where worklist or (rounding is none and minimum is none),
-    "--rounding and --minimum only go with --worklist"
 
 Options is cli.Cli {
   rounding as "--rounding AMOUNT", minimum as "--minimum AMOUNT"
@@ -144,6 +142,12 @@ fn main() -> u8 {
   }
 
   options = cli.read<Options>("coverage", reject_repeats: true) catch e { return cli.report(e) }
+
+  // As a `where` on Options, this would stop `stet needs` from seeing which options name the files.
+  if not options.worklist and (options.rounding is not none or options.minimum is not none) {
+    return cli.report(cli.invalid("coverage", "--rounding and --minimum only go with --worklist"))
+  }
+
   (if options.worklist { run_worklist(options) } else { run_audit(options) }) catch e {
     report_error(exit_bad_input, match e {
       Refusal(refusal) => "{options.name_of(refusal.file)}:{refusal.row}: {refusal.message}"

@@ -100,8 +100,8 @@ put an honest filer on top. `--json` prints the same worklist, with the fields i
 and src/unexplained.stet. The exit code is 1 if any return is listed, and otherwise 0, with 2 and 3
 as above.
 
-A million reports take 2 to 3 seconds, or up to about 8 if they're all on one return. A return whose
-shortfall can be passed along a chain of thousands of lines is slower: 20,000 lines take 12 seconds.
+A million reports take 2 to 8 seconds, and about as much memory as the findings. It's slower if one
+return's shortfall can be passed along a chain of thousands of lines: 20,000 take 12 seconds.
 
 ## The files
 Each is CSV in UTF-8, with a header. Amounts are written as 1200 or 1200.50.

@@ -1,5 +1,13 @@
 # Notes
 
+## Open question
+**What should become of a payment that stays in an excluded report?** Say that 2,000 is taken out of
+a card report because it's also in a fee report, and the fee report is then excluded. The 2,000 would
+count nowhere, though nobody excluded the card report, and that breaks rule 6. Putting it back would
+be a guess too, and could flag the filer for a namesake's money. So for now the batch is refused, and
+the office restates or removes that row of double reporting. If the payment isn't the filer's at
+all, but the rest of the card report is, that still takes a correction of the card report.
+
 ## Rules that must always hold
 1. Every cent is accounted for: what's placed of a report and what's uncovered add up to its
    effective amount.
@@ -14,7 +22,9 @@
    both another return and another payer.
 6. Only documented double reporting is removed, and the payment still counts once. Each named
    payment stays in exactly one report, which has room for it, and is taken once out of each other
-   report that its rows name. README.md gives the limit of a file that names no payments.
+   report that its rows name. A payment only stops counting if the report that keeps it and
+   those that it's taken out of are all excluded. README.md gives the limit of a file that names no
+   payments.
 7. No row of a file is ever read as part of another row.
 8. Nobody is on the worklist for a cent that rounding and some permitted placement would explain.
    Nobody whose unexplained amount is above 0 and reaches the minimum is left off it.
@@ -22,6 +32,9 @@
    up to its unexplained amount.
 10. The worklist's summary counts each return once, and its uncovered total equals that of the
     findings, to the cent.
+11. An excluded report puts nothing on any line, and is never evidence against a filer.
+12. Each exclusion is shown once, with its reason, in the findings of its report's return.
+13. An exclusion never changes the figures of another return.
 
 ## Other rules
 - The first problem in the input stops the whole run, and no findings are printed.
@@ -69,6 +82,16 @@
   that's shown depends on the order of the rows, but the shortfalls don't.
 - A group has just the reports that some best placement leaves partly uncovered. Groups that have a
   permitted line in common are shown as one.
+
+## Other rules of exclusions
+- An exclusion is refused if its report or its reason is blank, if there's no such report, if the
+  report has been replaced, or if an earlier row excludes it.
+- An excluded report's return and category have to exist, but its amount doesn't count toward the
+  largest total.
+- A return's exclusions are shown in the order of their file, each with the amount that was filed.
+- Excluding a correction doesn't bring back its original, which is still shown as replaced.
+- Double reporting that names an excluded report is checked and shown like any other. Its row is
+  also refused if `also_in` is excluded, `report` isn't, and the amount is above 0.
 
 ## Other rules of the worklist
 - A return is rounded if every amount that it declares is whole, counting lines that aren't in the

@@ -1,6 +1,7 @@
 // Audits every return in a batch.
 import ./corrections { is_corrected }
 import ./duplicates { cents_removed, effective_amounts }
+import ./exclusions { excluded_ids }
 import ./findings {
   Audit, FilledLine, Finding, PlacedReport, Portion, Removal, ReplacedReport, Shortfall, Totals,
 }
@@ -36,7 +37,8 @@ pub fn audit(batch: Batch) -> Audit {
 
   standing = corrections.standing(batch.reports)
   amounts = effective_amounts(standing, batch.duplicates)
-  var cases = case_files(batch, standing, amounts)
+  excluded = excluded_ids(batch, standing)
+  var cases = case_files(batch, standing, amounts, excluded)
   note_replaced(edit cases, batch.reports)
   note_removed(edit cases, standing, batch.duplicates)
 
@@ -67,9 +69,14 @@ pub fn audit(batch: Batch) -> Audit {
   Audit { totals, returns: findings }
 }
 
-// Sorts the reports by return. A gap in the office's own files is refused here, so that it can't
-// look like a filer's shortfall.
-fn case_files(batch: Batch, standing: Reports, amounts: Map<Text, Amount>) -> Map<Text, CaseFile> {
+// Sorts the reports that count by return. A gap in the office's own files is refused here, so that
+// it can't look like a filer's shortfall.
+fn case_files(
+  batch: Batch,
+  standing: Reports,
+  amounts: Map<Text, Amount>,
+  excluded: Set<Text>,
+) -> Map<Text, CaseFile> {
   proved require is_keyed_by_id(standing)
   claim if succeeds { result.keys() == batch.returns.keys() }
   claim if succeeds {
@@ -111,6 +118,7 @@ fn case_files(batch: Batch, standing: Reports, amounts: Map<Text, Amount>) -> Ma
       fail report.refusal("the table permits no line for the category {report.category}")
     }
 
+    if excluded.has(id) { continue }
     total = total.checked_add(amounts[id])
       else fail report.refusal("the reports add up to more than can be counted")
     case.reports.push(Report { ..report, amount: amounts[id] })

@@ -1,11 +1,12 @@
 import ./samples { sample_table }
 
-fn audit_of(returns: Str, reports: Str, duplicates: Str = "") -> Audit {
+fn audit_of(returns: Str, reports: Str, duplicates: Str = "", excluded: Str = "") -> Audit {
   audit(input.Batch {
     office: sample_table(),
     returns: input.read_returns("return,line,amount\n{returns}"),
     reports: input.read_reports("report,return,payer,category,amount,corrects\n{reports}"),
     duplicates: input.read_duplicates("report,also_in,amount,document\n{duplicates}"),
+    exclusions: input.read_exclusions("report,reason\n{excluded}"),
   })
 }
 
@@ -85,4 +86,51 @@ test "double reporting is documented against a correction, and not its original"
     row: 2,
     message: "there's no report A, or a correction replaced it",
   }
+}
+
+test "an excluded report is in no total and no group, and takes no room on a line" {
+  reports = "A,ann,Acme,fees,70,\nB,ann,PayCo,card,100,"
+  outcome = audit_of("ann,business,90", reports, excluded: "A,namesake")
+  expect outcome.totals == Totals { effective: 100, placed: 90, uncovered: 10 }
+  expect outcome.returns[0].reports.map(report => report.id) == ["B"]
+  expect outcome.returns[0].shortfalls
+    == [Shortfall { reports: ["B"], lines: ["business"], effective: 100, declared: 90, excess: 10 }]
+}
+
+test "excluding a correction doesn't bring back its original" {
+  reports = "A,ann,Acme,fees,70,\nB,bo,Acme,fees,7,A"
+  outcome = audit_of("ann,business,0\nbo,business,0", reports, excluded: "B,namesake")
+  expect outcome.totals == Totals { effective: 0, placed: 0, uncovered: 0 }
+  expect outcome.returns[0].replaced == [ReplacedReport { id: "A", amount: 70, corrected_by: "B" }]
+}
+
+test "an exclusion has to name a standing report, and only once" {
+  (id, message) = each(
+    ("X", "there's no report X"),
+    ("A", "A has been replaced, so look at its correction"),
+    ("B", "B is already excluded"),
+  )
+  reports = "A,ann,Acme,fees,70,\nB,ann,Acme,fees,7,A"
+  expect audit_of(
+    "ann,wages,5",
+    reports,
+    excluded: "B,namesake\n{id},namesake\nY,namesake",
+  ) fails Refusal { file: :excluded, row: 3, message }
+}
+
+test "an excluded report still needs its return and its category" {
+  (row, message) = each(
+    ("A,an,Acme,fees,1,", "there's no return an"),
+    ("A,ann,Acme,fee,1,", "the table permits no line for the category fee"),
+  )
+  expect audit_of("ann,wages,5", row, excluded: "A,namesake") fails Refusal {
+    file: :reports,
+    row: 2,
+    message,
+  }
+}
+
+test "an excluded report doesn't count toward the largest total" {
+  reports = "A,ann,Acme,fees,0.01,\nB,ann,Acme,fees,92233720368547758.07,"
+  expect audit_of("ann,other,5", reports, excluded: "B,a typo").totals.effective == 0.01
 }

@@ -6,7 +6,13 @@ import ./permitted { Table }
 import ./refusal { InputFile, Refusal }
 
 // All that the office supplies.
-pub data Batch { office: Table, returns: Returns, reports: Reports, duplicates: List<Duplicate> }
+pub data Batch {
+  office: Table,
+  returns: Returns,
+  reports: Reports,
+  duplicates: List<Duplicate>,
+  exclusions: List<Exclusion> = [],
+}
 
 // What each return declares on each of its lines.
 pub type Returns = Map<Text, Map<Text, Amount>>
@@ -46,6 +52,13 @@ pub data Duplicate {
 
 pub fn Duplicate.refusal(self, message: Str) -> Refusal {
   Refusal { file: :duplicates, row: @row, message }
+}
+
+// An examiner's decision that a report, which its filer has disproved, counts for nothing.
+pub data Exclusion { row: Int, report: Text, reason: Text }
+
+pub fn Exclusion.refusal(self, message: Str) -> Refusal {
+  Refusal { file: :excluded, row: @row, message }
 }
 
 pub fn read_table(text: Str) -> Table {
@@ -110,6 +123,19 @@ pub fn read_duplicates(text: Str) -> List<Duplicate> {
   }
 
   duplicates
+}
+
+pub fn read_exclusions(text: Str) -> List<Exclusion> {
+  var exclusions = List<Exclusion>(), sheet = Sheet(:excluded, text, ["report", "reason"])
+  while sheet.next() {
+    exclusions.push(Exclusion {
+      row: sheet.reader.line,
+      report: sheet.name("report"),
+      reason: sheet.name("reason"),
+    })
+  }
+
+  exclusions
 }
 
 // One file, at its current row. It keeps its own header, since `csv.named_reader` refuses a

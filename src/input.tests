@@ -135,6 +135,20 @@ test "the payment column can't be given twice" {
   }
 }
 
+test "an exclusion remembers its row" {
+  expect read_exclusions("Examiner,Reason,REPORT\n\n12, stolen identity , D1\n")
+    == [Exclusion { row: 3, report: "D1", reason: "stolen identity" }]
+}
+
+test "an exclusion needs its report and its reason" {
+  (row, message) = each((" ,namesake", "the report is blank"), ("B, ", "the reason is blank"))
+  expect read_exclusions("report,reason\nA,namesake\n{row}") fails Refusal {
+    file: :excluded,
+    row: 3,
+    message,
+  }
+}
+
 // A header and three good rows. The first column is ignored.
 fn good_rows(file: InputFile, note: Str) -> List<List<Text>> {
   (header, row) = match file {
@@ -142,6 +156,7 @@ fn good_rows(file: InputFile, note: Str) -> List<List<Text>> {
     :returns => ("return,line,amount", "ann,line#,5")
     :reports => ("report,return,payer,category,amount,corrects", "A#,ann,Acme,fees,5,")
     :duplicates => ("report,also_in,amount,document,payment", "A#,B,5,letter,invoice")
+    :excluded => ("report,reason", "A#,namesake")
   }
 
   [0, 1, 2, 3].map(at => {
@@ -159,6 +174,7 @@ fn refusal_of(file: InputFile, text: Str) -> Refusal? {
       :returns => _ = read_returns(text)
       :reports => _ = read_reports(text)
       :duplicates => _ = read_duplicates(text)
+      :excluded => _ = read_exclusions(text)
     }
   } catch refusal {
     return refusal

@@ -25,6 +25,7 @@ data Options {
   returns: cli.File,  // CSV of declared income: return, line, amount
   reports: cli.File,  // CSV of reports: report, return, payer, category, amount, corrects
   duplicates: cli.File?,  // CSV of double reporting: report, also_in, amount, document, [payment]
+  excluded: cli.File?,  // CSV of reports that their filers have disproved: report, reason
   json: Bool,  // print the findings or the worklist as JSON
   worklist: Bool,  // print just the returns worth opening, largest first, and a summary
   rounding: RoundingOption?,  // what rounding may have taken off one line, up to 0.99 (default 0)
@@ -57,6 +58,7 @@ fn Options.name_of(self, file: InputFile) -> Str {
     :returns => @returns.text()
     :reports => @reports.text()
     :duplicates => @duplicates?.text() else panic("only a file that was given is refused")
+    :excluded => @excluded?.text() else panic("only a file that was given is refused")
   }
 }
 
@@ -67,6 +69,11 @@ fn read_batch(options: Options) -> input.Batch {
     reports: input.read_reports(io.read_text(options.reports.path())),
     duplicates: if options.duplicates is some(file) {
       input.read_duplicates(io.read_text(file.path()))
+    } else {
+      []
+    },
+    exclusions: if options.excluded is some(file) {
+      input.read_exclusions(io.read_text(file.path()))
     } else {
       []
     },

@@ -13,7 +13,7 @@ fn rows_of(text: Str) -> List<Row> {
   text.words().map(row => row.split(',').map(cell => Text(cell)))
 }
 
-fn valid_files(names_payments: Bool) -> Files {
+fn valid_files(names_payments: Bool, has_exclusions: Bool) -> Files {
   [
     rows_of("fees,business card,business card,other"),
     rows_of("ann,business,2 ann,other,1 bo,business,1"),
@@ -24,6 +24,7 @@ fn valid_files(names_payments: Bool) -> Files {
     } else {
       rows_of("A,B,1,letter C,A,1,letter F,A,1,invoice")
     },
+    if has_exclusions { rows_of("F,namesake H,namesake") } else { [] },
   ]
 }
 
@@ -32,11 +33,13 @@ table header(file: InputFile) -> Str {
   :returns    => "return,line,amount"
   :reports    => "report,return,payer,category,amount,corrects"
   :duplicates => "report,also_in,amount,document,payment"
+  :excluded   => "report,reason"
 }
 
 // The payment column is left off if the rows have no cell for it.
 fn columns_of(files: Files, file: InputFile) -> List<Text> {
-  rows_of(header(file))[0][..files[Int(file)][0].size]
+  columns = rows_of(header(file))[0]
+  columns[..files[Int(file)].first()?.size else columns.size]
 }
 
 const largest = "92233720368547758.07"
@@ -51,6 +54,7 @@ fn choices(column: Str) -> List<Text> {
     "amount" => ["1", "0", "2", "3", largest, "-1", "0.001", ""]
     "document" => ["letter", "invoice", ""]
     "payment" => ["p", "q", "P", "letter", ""]
+    "reason" => ["namesake", ""]
     else => ["C", "B", "A", "D", "E", "F", "G", ""]
   }
 }
@@ -66,6 +70,7 @@ data Edit { file: InputFile, row: u8, column: u8, choice: u8, on_copy: Bool }
 fn apply(edit files: Files, change: Edit) {
   columns = columns_of(files, change.file)
   edit rows = files[Int(change.file)]
+  if rows.is_empty() { return }
   var at = Int(change.row) % rows.size
   if change.on_copy {
     rows.push(rows[at])
@@ -99,6 +104,7 @@ fn unreadable_rows(files: Files) -> List<Fault> {
       row[..5].has("") or cents(row[4]) is none or earlier.any(other => other[0] == row[0])
     })
     + faults_in(files, :duplicates, (row, _) => row.has("") or cents(row[2]) is none)
+    + faults_in(files, :excluded, (row, _) => row.has(""))
 }
 
 fn bad_corrections(files: Files) -> List<Fault> {
@@ -179,10 +185,20 @@ fn bad_duplicates(files: Files) -> List<Fault> {
   })
 }
 
+fn bad_exclusions(files: Files) -> List<Fault> {
+  faults_in(files, :excluded, (row, earlier) => {
+    standing_report(files, row[0]) is none or earlier.any(other => other[0] == row[0])
+  })
+}
+
+fn is_excluded(files: Files, id: Str) -> Bool { files[4].any(row => row[0] == id) }
+
 fn total_cents(files: Files, reports: [Row]) -> i128 {
   var total: i128 = 0
   for row in reports {
-    if standing_report(files, row[0]) is not none { total += cents_left(files, row) }
+    if standing_report(files, row[0]) is not none and not is_excluded(files, row[0]) {
+      total += cents_left(files, row)
+    }
   }
 
   total
@@ -193,7 +209,7 @@ fn gaps(files: Files) -> List<Fault> {
     if standing_report(files, row[0]) is none { return false }
     not files[1].any(declared => declared[0] == row[1])
       or not files[0].any(permit => permit[0] == row[3])
-      or total_cents(files, earlier) + cents_left(files, row) > Int.max_value()
+      or total_cents(files, earlier + [row]) > Int.max_value()
   })
 }
 
@@ -202,6 +218,7 @@ fn faults(files: Files) -> List<Fault> {
   var found = unreadable_rows(files)
   if found.is_empty() { found = bad_corrections(files) }
   if found.is_empty() { found = bad_duplicates(files) }
+  if found.is_empty() { found = bad_exclusions(files) }
   if found.is_empty() { found = gaps(files) }
   found
 }
@@ -216,6 +233,7 @@ fn audit_of(files: Files) -> Audit {
     returns: input.read_returns(texts[1]),
     reports: input.read_reports(texts[2]),
     duplicates: input.read_duplicates(texts[3]),
+    exclusions: input.read_exclusions(texts[4]),
   })
 }
 
@@ -235,11 +253,15 @@ fn check_edits(valid: Files, changes: [Edit]) {
 type Edits = List<Edit> where it.size <= 4
 
 test "a batch is refused just if it breaks a rule, and at a row that does" (changes: Edits) {
-  for names_payments in [false, true] { check_edits(valid_files(names_payments), changes) }
+  for names_payments in [false, true] {
+    for has_exclusions in [false, true] {
+      check_edits(valid_files(names_payments, has_exclusions), changes)
+    }
+  }
 }
 
 test "every edit of one cell is refused or accepted as the model says" {
-  valid = valid_files(each(false, true))
+  valid = valid_files(each(false, true), each(false, true))
   for file in InputFile.all {
     for row in 0..valid[Int(file)].size {
       for column, name in columns_of(valid, file) {

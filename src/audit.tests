@@ -134,3 +134,29 @@ test "an excluded report doesn't count toward the largest total" {
   reports = "A,ann,Acme,fees,0.01,\nB,ann,Acme,fees,92233720368547758.07,"
   expect audit_of("ann,other,5", reports, excluded: "B,a typo").totals.effective == 0.01
 }
+
+const fee_paid_by_card = "A,ann,Acme,fees,70,\nB,ann,PayCo,card,100,\nC,ann,Till,card,70,"
+
+test "a payment of a report that counts can't stay in one that's excluded" {
+  (excluded, row, id) = each(("A,namesake", 2, "B"), ("A,namesake\nB,namesake", 3, "C"))
+  message = "A is excluded, so it can't keep a payment of {id}. Restate or remove this row"
+  expect audit_of(
+    "ann,business,30",
+    fee_paid_by_card,
+    "B,A,70,letter\nC,A,70,letter",
+    excluded,
+  ) fails Refusal { file: :duplicates, row, message }
+}
+
+test "a payment still counts once if a report that repeats it is excluded" {
+  outcome = audit_of("ann,other,70", fee_paid_by_card, "B,A,70,letter\nC,A,70,letter", "B,namesake")
+  expect outcome.totals == Totals { effective: 70, placed: 70, uncovered: 0 }
+  expect outcome.returns[0].removed.map(removal => removal.report) == ["B", "C"]
+}
+
+test "a keeper can be excluded if that takes nothing from a report that counts" {
+  (duplicates, excluded, effective) =
+    each(("B,A,70,letter", "A,namesake\nB,namesake", 70), ("B,A,0,letter", "A,namesake", 170))
+  outcome = audit_of("ann,business,30", fee_paid_by_card, duplicates, excluded)
+  expect outcome.totals.effective.units == effective * 100
+}

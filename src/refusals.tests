@@ -193,6 +193,12 @@ fn bad_exclusions(files: Files) -> List<Fault> {
 
 fn is_excluded(files: Files, id: Str) -> Bool { files[4].any(row => row[0] == id) }
 
+fn lost_payments(files: Files) -> List<Fault> {
+  faults_in(files, :duplicates, (row, _) => {
+    cents(row[2]) != 0 and not is_excluded(files, row[0]) and is_excluded(files, row[1])
+  })
+}
+
 fn total_cents(files: Files, reports: [Row]) -> i128 {
   var total: i128 = 0
   for row in reports {
@@ -219,6 +225,7 @@ fn faults(files: Files) -> List<Fault> {
   if found.is_empty() { found = bad_corrections(files) }
   if found.is_empty() { found = bad_duplicates(files) }
   if found.is_empty() { found = bad_exclusions(files) }
+  if found.is_empty() { found = lost_payments(files) }
   if found.is_empty() { found = gaps(files) }
   found
 }

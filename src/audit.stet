@@ -3,10 +3,11 @@ import ./corrections { is_corrected }
 import ./duplicates { cents_removed, effective_amounts }
 import ./exclusions { excluded_ids }
 import ./findings {
-  Audit, FilledLine, Finding, PlacedReport, Portion, Removal, ReplacedReport, Shortfall, Totals,
+  Audit, ExcludedReport, FilledLine, Finding, PlacedReport, Portion, Removal, ReplacedReport,
+  Shortfall, Totals,
 }
 import ./fit { Fit, best_fit, is_sound }
-import ./input { Batch, Duplicate, Report, Reports, Returns, is_keyed_by_id }
+import ./input { Batch, Duplicate, Exclusion, Report, Reports, Returns, is_keyed_by_id }
 import ./money { Amount, Money }
 import ./permitted { Table }
 import ./placement { Filing, Income, Placement, cents_absorbed, cents_placed }
@@ -21,6 +22,7 @@ data CaseFile {
   declared: Map<Text, Amount>,
   replaced: List<ReplacedReport> = [],
   removed: List<Removal> = [],
+  excluded: List<ExcludedReport> = [],
   reports: List<Report> = [],
 }
 
@@ -41,6 +43,7 @@ pub fn audit(batch: Batch) -> Audit {
   var cases = case_files(batch, standing, amounts, excluded)
   note_replaced(edit cases, batch.reports)
   note_removed(edit cases, standing, batch.duplicates)
+  note_excluded(edit cases, standing, batch.exclusions)
 
   findings = cases.map((id, case) => audit_return(batch.office, id, case))
   prove every at, finding in findings {
@@ -127,7 +130,7 @@ fn case_files(
   cases
 }
 
-// This and `note_removed` only add to what a finding explains, and change no figure.
+// This and the next two only add to what a finding explains, and change no figure.
 fn note_replaced(edit cases: Map<Text, CaseFile>, reports: Reports) {
   claim have_same_filings(cases, old cases)
 
@@ -148,6 +151,19 @@ fn note_removed(edit cases: Map<Text, CaseFile>, standing: Reports, duplicates: 
   for duplicate in duplicates {
     Duplicate { report, amount, also_in, document, .. } = duplicate
     cases[standing[report].return_id].removed.push(Removal { report, amount, also_in, document })
+  }
+}
+
+fn note_excluded(edit cases: Map<Text, CaseFile>, standing: Reports, exclusions: [Exclusion]) {
+  claim have_same_filings(cases, old cases)
+
+  for exclusion in exclusions {
+    filed = standing[exclusion.report]
+    cases[filed.return_id].excluded.push(ExcludedReport {
+      id: exclusion.report,
+      amount: filed.amount,
+      reason: exclusion.reason,
+    })
   }
 }
 
@@ -197,6 +213,7 @@ fn audit_return(office: Table, id: Str, case: CaseFile) -> Finding {
     totals,
     replaced: case.replaced,
     removed: case.removed,
+    excluded: case.excluded,
     reports: placed_reports(case.reports, best.placement),
     lines,
     shortfalls,

@@ -102,6 +102,7 @@ test "excluding a correction doesn't bring back its original" {
   outcome = audit_of("ann,business,0\nbo,business,0", reports, excluded: "B,namesake")
   expect outcome.totals == Totals { effective: 0, placed: 0, uncovered: 0 }
   expect outcome.returns[0].replaced == [ReplacedReport { id: "A", amount: 70, corrected_by: "B" }]
+  expect outcome.returns.map(finding => finding.excluded.size) == [0, 1]
 }
 
 test "an exclusion has to name a standing report, and only once" {
@@ -152,6 +153,8 @@ test "a payment still counts once if a report that repeats it is excluded" {
   outcome = audit_of("ann,other,70", fee_paid_by_card, "B,A,70,letter\nC,A,70,letter", "B,namesake")
   expect outcome.totals == Totals { effective: 70, placed: 70, uncovered: 0 }
   expect outcome.returns[0].removed.map(removal => removal.report) == ["B", "C"]
+  expect outcome.returns[0].excluded
+    == [ExcludedReport { id: "B", amount: 100, reason: "namesake" }]
 }
 
 test "a keeper can be excluded if that takes nothing from a report that counts" {

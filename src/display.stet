@@ -2,7 +2,8 @@
 import printf
 import unicode { Align }
 import ./findings {
-  Audit, FilledLine, Finding, PlacedReport, Removal, ReplacedReport, Shortfall, Totals,
+  Audit, ExcludedReport, FilledLine, Finding, PlacedReport, Removal, ReplacedReport, Shortfall,
+  Totals,
 }
 import ./money { show }
 import ./unexplained { Assessment, DeclaredLine, EffectiveReport, UnexplainedGroup }
@@ -16,6 +17,7 @@ pub fn finding_text(finding: Finding) -> Text {
   var sections = finding.shortfalls.map(shortfall => shortfall_text(shortfall))
   if not finding.replaced.is_empty() { sections.push(replaced_table(finding.replaced)) }
   if not finding.removed.is_empty() { sections.push(removed_table(finding.removed)) }
+  if not finding.excluded.is_empty() { sections.push(excluded_table(finding.excluded)) }
   if not finding.reports.is_empty() { sections.push(reports_table(finding.reports)) }
   sections.push(lines_table(finding.lines))
 
@@ -58,6 +60,12 @@ fn removed_table(removals: [Removal]) -> Text {
     rows.push([removal.report, show(removal.amount), removal.also_in, removal.document])
   }
 
+  unicode.format_table(rows, [:left, :right])
+}
+
+fn excluded_table(reports: [ExcludedReport]) -> Text {
+  var rows: List<List<Text>> = [["Excluded", "Amount", "Reason"]]
+  for report in reports { rows.push([report.id, show(report.amount), report.reason]) }
   unicode.format_table(rows, [:left, :right])
 }
 

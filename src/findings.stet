@@ -15,6 +15,7 @@ pub data Finding {
   totals: Totals,
   replaced: List<ReplacedReport>,
   removed: List<Removal>,
+  excluded: List<ExcludedReport>,
   reports: List<PlacedReport>,
   lines: List<FilledLine>,
   shortfalls: List<Shortfall>,
@@ -25,6 +26,9 @@ pub data ReplacedReport { id: Text, amount: Amount, corrected_by: Text }
 
 // Double reporting that was taken out of `report`.
 pub data Removal { report: Text, amount: Amount, also_in: Text, document: Text }
+
+// A report that an examiner excluded. `amount` is what its payer filed.
+pub data ExcludedReport { id: Text, amount: Amount, reason: Text }
 
 pub data PlacedReport {
   id: Text,

@@ -24,6 +24,7 @@ fn write_files(files: model.Files) {
   write_file("returns.csv", files.returns)
   write_file("reports.csv", files.reports)
   write_file("duplicates.csv", files.duplicates)
+  write_file("excluded.csv", files.excluded)
 }
 
 test "the example flags one return" with scenarios {
@@ -82,11 +83,12 @@ test "the JSON matches the model, and the text and the exit code say the same" (
   with_example(() => {
     write_files(files)
 
-    as_json = run_command("{all_arguments} --json")
+    command = "{all_arguments} --excluded excluded.csv"
+    as_json = run_command("{command} --json")
     outcome = json.decode<Audit>(as_json.stdout) catch e { panic("it prints JSON: {e}") }
     model.check_audit(outcome, permits, declared, year)
 
-    as_text = run_command(all_arguments)
+    as_text = run_command(command)
     expect wording.single_spaced(as_text.stdout) == wording.lines_of(outcome)
     expect as_text.exit_code == as_json.exit_code
     expect as_text.exit_code == if outcome.totals.uncovered > 0 { 1 } else { 0 }
@@ -613,7 +615,8 @@ test "the worklist's JSON, text and exit code match the model" (
 ) with scenarios {
   minimum = Amount.units(cents)
   expected = drawn.worklist(rounding, minimum)
-  command = "{all_arguments} --worklist --rounding {Amount.units(rounding)} --minimum {minimum}"
+  options = "--worklist --rounding {Amount.units(rounding)} --minimum {minimum}"
+  command = "{all_arguments} --excluded excluded.csv {options}"
   with_example(() => {
     write_files(drawn.files())
     exit_code: u8 = if expected.outcomes[0].returns > 0 { 1 } else { 0 }

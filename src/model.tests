@@ -1,7 +1,7 @@
 // Compares a whole audit, from the CSV files on, with a model that's written from SPEC.md. The
 // model plays a year of events in order, and finds the shortfall by trying every set of lines.
 import ./audit
-import ./findings { Audit, Finding, Removal, ReplacedReport }
+import ./findings { Audit, ExcludedReport, Finding, Removal, ReplacedReport }
 import ./input
 import ./money { Amount }
 
@@ -12,18 +12,19 @@ pub type LineSet = Int where 1 <= it < 16  // A bit for each of four lines.
 
 pub data Payment { filer: Filer, category: Category, cents: Cents }
 
-// A u8 picks one of the reports that stand at the time.
-pub type Event = report(Payment) | correct(u8, Payment) | report_again(u8, Payment)
+// A u8 picks one of the reports that count at the time.
+pub type Event = report(Payment) | correct(u8, Payment) | report_again(u8, Payment) | exclude(u8)
 
 // `is_documented` is whether a row of the duplicates file names the report.
-pub data Entry { id: Text, payment: Payment, is_documented: Bool = false }
+pub data Entry { id: Text, payment: Payment, filed: Amount, is_documented: Bool = false }
 
-// `entries` are the reports that stand, with just the money that counts. `replaced` and `removed`
-// have the filer whose finding should list each.
+// `entries` are the reports that count, with just the money that does. `replaced`, `removed` and
+// `excluded` have the filer whose finding should list each.
 pub data Year {
   entries: List<Entry> = [],
   replaced: List<(Filer, ReplacedReport)> = [],
   removed: List<(Filer, Removal)> = [],
+  excluded: List<(Filer, ExcludedReport)> = [],
   report_rows: List<Text> = [],
   duplicate_rows: List<Text> = [],
 }
@@ -36,7 +37,12 @@ fn Year.file(edit self, payment: Payment, repeated_cents: Int = 0, corrects: Str
   id = @next_id()
   amount = dollars(payment.cents + repeated_cents)
   @report_rows.push("{id},f{payment.filer},Acme,c{payment.category},{amount},{corrects}")
-  @entries.push(Entry { id, payment, is_documented: repeated_cents > 0 })
+  @entries.push(Entry {
+    id,
+    payment,
+    filed: Amount.units(payment.cents + repeated_cents),
+    is_documented: repeated_cents > 0,
+  })
 }
 
 fn Year.play(edit self, event: Event) {
@@ -80,7 +86,23 @@ fn Year.play(edit self, event: Event) {
       )
       @file(Payment { ..payment, filer: first.payment.filer }, repeated)
     }
+    :exclude(pick) => {
+      if @entries.is_empty() { return }
+      at = Int(pick) % @entries.size
+      if @keeps_a_payment(@entries[at].id) { return }
+      entry = @entries.remove(at)
+      report = ExcludedReport { id: entry.id, amount: entry.filed, reason: "letter {pick}" }
+      @excluded.push((entry.payment.filer, report))
+    }
   }
+}
+
+// Whether a report that counts has had a payment taken out, which stays in this one. Excluding it
+// is then refused, which refusals.tests tries.
+fn Year.keeps_a_payment(self, id: Str) -> Bool {
+  @removed.any(((_, removal)) => {
+    removal.also_in == id and @entries.any(entry => entry.id == removal.report)
+  })
 }
 
 pub fn year_of(events: [Event]) -> Year {
@@ -93,7 +115,7 @@ fn has_line(set: Int, line: Int) -> Bool { ((set >> line) & 1) == 1 }
 
 fn csv_of(header: Str, rows: [Text]) -> Text { "{header}\n{rows.join("\n")}" }
 
-pub data Files { permitted: Text, returns: Text, reports: Text, duplicates: Text }
+pub data Files { permitted: Text, returns: Text, reports: Text, duplicates: Text, excluded: Text }
 
 pub fn files_of(permits: [LineSet], declared: [[Cents; 4]], year: Year) -> Files {
   var table_rows = List<Text>(), return_rows = List<Text>()
@@ -110,6 +132,7 @@ pub fn files_of(permits: [LineSet], declared: [[Cents; 4]], year: Year) -> Files
     returns: csv_of("return,line,amount", return_rows),
     reports: csv_of("report,return,payer,category,amount,corrects", year.report_rows),
     duplicates: csv_of("report,also_in,amount,document", year.duplicate_rows),
+    excluded: csv_of("report,reason", year.excluded.map(((_, one)) => "{one.id},{one.reason}")),
   }
 }
 
@@ -119,6 +142,7 @@ pub fn batch_of(files: Files) -> input.Batch {
     returns: input.read_returns(files.returns),
     reports: input.read_reports(files.reports),
     duplicates: input.read_duplicates(files.duplicates),
+    exclusions: input.read_exclusions(files.excluded),
   }
 }
 
@@ -183,6 +207,7 @@ pub fn check_audit(outcome: Audit, permits: [LineSet], declared: [[Cents; 4]], y
       == items_of(filer, year.replaced).sorted_by(report => report.id[..])
     expect finding.removed.sorted_by(removal => removal.report[..])
       == items_of(filer, year.removed).sorted_by(removal => removal.report[..])
+    expect finding.excluded == items_of(filer, year.excluded)
   }
 }
 
@@ -200,7 +225,21 @@ test "an audit matches the model, whichever way round the rows are" (
   if is_reversed {
     year.report_rows.reverse()
     year.duplicate_rows.reverse()
+    year.excluded.reverse()
   }
 
   check_audit(audit.audit(batch_of(files_of(permits, declared, year))), permits, declared, year)
+}
+
+test "a return's finding is the same without the other return's exclusions" (
+  permits: [LineSet; 3],
+  declared: [[Cents; 4]; 2],
+  events: List<Event>,
+  filer: Filer,
+) {
+  var year = year_of(events)
+  with_all = audit.audit(batch_of(files_of(permits, declared, year)))
+  year.excluded.retain(item => item.0 == filer)
+  with_own = audit.audit(batch_of(files_of(permits, declared, year)))
+  expect with_all.returns[filer] == with_own.returns[filer]
 }

@@ -11,11 +11,13 @@ pub type Dollars = Int where 0 <= it <= 3
 pub type Pennies = Int where 0 <= it <= 99
 pub type Line = Int where 0 <= it < 5  // The last is never in the table.
 
-// A line of `dollars` may have no row, and `cents` are added to one line.
+// A line of `dollars` may have no row, and `cents` are added to one line. The `disproved` reports
+// are in the files, and excluded, so the model takes no notice of them.
 pub data Filer {
   dollars: [Dollars?; 5],
   cents: (Line, Pennies)?,
   reports: List<(Category, Dollars, Pennies)>,
+  disproved: List<(Category, Dollars)> = [],
 }
 
 pub data Season { permits: [LineSet; 3], filers: List<Filer> }
@@ -46,6 +48,7 @@ pub fn Season.files(self) -> Files {
     returns: "return,line,amount\n",
     reports: "report,return,payer,category,amount,corrects\n",
     duplicates: "report,also_in,amount,document\n",
+    excluded: "report,reason\n",
   }
 
   for category in 0..3 {
@@ -56,6 +59,11 @@ pub fn Season.files(self) -> Files {
     for line in reverse 0..5 {
       amount = Amount.units(filer.row(line) else continue)
       files.returns.add("{return_id(at)},l{line},{amount}\n")
+    }
+
+    for report, (category, dollars) in filer.disproved {
+      files.reports.add("X{at}-{report},{return_id(at)},Acme,c{category},{dollars},\n")
+      files.excluded.add("X{at}-{report},namesake\n")
     }
 
     for report, (category, _, _) in filer.reports {

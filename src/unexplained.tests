@@ -19,6 +19,7 @@ test "allowances can split a group, and its reports stay in their file's order" 
     reports: "report,return,payer,category,amount,corrects\n"
       + "D,ann,P,salary,6,\nC,ann,P,odd,0.49,\nB,ann,P,rent,21,\nA,ann,P,salary,6,",
     duplicates: "report,also_in,amount,document",
+    excluded: "report,reason",
   })
 
   expect assess_first(batch, 0).groups.map(group => group.reports) == [["D", "C", "B", "A"]]

@@ -48,6 +48,11 @@ fn finding_lines(finding: Finding) -> List<Text> {
     lines.push("{removal.report} {figure(removal.amount)} {removal.also_in} {removal.document}")
   }
 
+  for at, report in finding.excluded {
+    if at == 0 { lines.push("Excluded Amount Reason") }
+    lines.push("{report.id} {figure(report.amount)} {report.reason}")
+  }
+
   for at, report in finding.reports {
     if at == 0 {
       lines.push("Report Payer Category Effective Placed on Amount")

@@ -17,6 +17,7 @@ HEADERS = {
     "returns": "return,line,amount",
     "reports": "report,return,payer,category,amount,corrects",
     "duplicates": "report,also_in,amount,document",
+    "excluded": "report,reason",
 }
 
 
@@ -149,6 +150,22 @@ def one_rounded_return(count):
           reports=reports)
 
 
+def exclusions(name, count, filers):
+    """Each fee is repeated by a namesake's card report, and each filer is a cent short."""
+    reports = []
+    for n in range(count):
+        reports += [
+            (f"A{n}", n % filers, "Acme", "fees", 2, ""),
+            (f"B{n}", n % filers, "PayCo", "card", 9, ""),
+        ]
+    check(name, filers, filers,
+          permitted=[("fees", "business"), ("card", "business")],
+          returns=[(n, "business", dollars(200 * count // filers - 1)) for n in range(filers)],
+          reports=reports,
+          duplicates=[(f"B{n}", f"A{n}", 2, "letter") for n in range(count)],
+          excluded=[(f"B{n}", "paid to a namesake") for n in reversed(range(count))])
+
+
 many_returns(30_000 * SCALE)
 one_large_return(100_000 * SCALE)
 long_chains(50_000 * SCALE)
@@ -156,3 +173,5 @@ many_groups(50_000 * SCALE)
 named_payments(25_000 * SCALE)
 rounded_returns(50_000 * SCALE)
 one_rounded_return(100_000 * SCALE)
+exclusions("exclusions on many returns", 50_000 * SCALE, filers=25_000 * SCALE)
+exclusions("exclusions on one return", 50_000 * SCALE, filers=1)

@@ -1,7 +1,7 @@
 // Audits every return in a batch.
 import ./corrections { is_corrected }
 import ./duplicates { cents_removed, effective_amounts }
-import ./exclusions { excluded_ids }
+import ./exclusions { excluded_ids, is_excluded }
 import ./findings {
   Audit, ExcludedReport, FilledLine, Finding, PlacedReport, Portion, Removal, ReplacedReport,
   Shortfall, Totals,
@@ -43,12 +43,12 @@ pub fn audit(batch: Batch) -> Audit {
   var cases = case_files(batch, standing, amounts, excluded)
   note_replaced(edit cases, batch.reports)
   note_removed(edit cases, standing, batch.duplicates)
-  note_excluded(edit cases, standing, batch.exclusions)
+  note_excluded(edit cases, batch.reports, batch.exclusions)
 
   findings = cases.map((id, case) => audit_return(batch.office, id, case))
   prove every at, finding in findings {
     finding.id == cases.key_at(at)
-      and holds_reports_of(finding.id, standing, amounts, cases.value_at(at).reports)
+      and holds_reports_of(finding.id, standing, amounts, excluded, cases.value_at(at).reports)
   }
 
   prove every at, _ in findings {
@@ -60,7 +60,7 @@ pub fn audit(batch: Batch) -> Audit {
   }
 
   prove every at, finding in findings { rules.lists_effective_reports(batch, finding) } by {
-    rows_are_effective(batch, standing, amounts, cases.value_at(at).reports, finding)
+    rows_are_effective(batch, standing, amounts, excluded, cases.value_at(at).reports, finding)
   }
 
   totals = Totals {
@@ -81,36 +81,42 @@ fn case_files(
   excluded: Set<Text>,
 ) -> Map<Text, CaseFile> {
   proved require is_keyed_by_id(standing)
-  claim if succeeds { result.keys() == batch.returns.keys() }
+  claim if succeeds {
+    result.keys() == batch.returns.keys() and has_no_exclusions(result)
+  }
+
   claim if succeeds {
     every id, case in result {
       identical(case.declared, batch.returns[id])
-        and holds_reports_of(id, standing, amounts, case.reports)
+        and holds_reports_of(id, standing, amounts, excluded, case.reports)
     }
   }
 
   claim succeeds
     == ((every _, report in standing { rules.has_return_and_line(batch, report) })
-      and standing.keys().sum(id => cents_in(amounts, id)) <= Int.max_value())
+      and standing.keys().sum(id => cents_counted(amounts, excluded, id)) <= Int.max_value())
 
   var cases = Map<Text, CaseFile>()
   for id, declared in batch.returns { cases[id] = CaseFile { declared } }
 
   var total: Money = 0  // No later sum is larger than this one.
   for id, report in standing {
-    invariant total.units
-      == standing.keys()[..standing.size - _rest.size()].sum(done => cents_in(amounts, done))
-    invariant cases.keys() == batch.returns.keys()
+    invariant total.units == standing.keys()[..standing.size - _rest.size()]
+      .sum(done => cents_counted(amounts, excluded, done))
+    invariant cases.keys() == batch.returns.keys() and has_no_exclusions(cases)
     invariant every return_id, case in cases {
       identical(case.declared, batch.returns[return_id])
         and case.reports.all_distinct(held => held.id)
         and every held in case.reports {
-          not _rest.has(held.id) and is_effective_report(return_id, standing, amounts, held)
+          not _rest.has(held.id)
+            and not excluded.has(held.id)
+            and is_effective_report(return_id, standing, amounts, held)
         }
     }
 
     invariant every done, filed in standing {
       _rest.has(done)
+        or excluded.has(done)
         or (cases.get(filed.return_id) is some(case)
           and any held in case.reports { held.id == done })
     }
@@ -133,6 +139,7 @@ fn case_files(
 // This and the next two only add to what a finding explains, and change no figure.
 fn note_replaced(edit cases: Map<Text, CaseFile>, reports: Reports) {
   claim have_same_filings(cases, old cases)
+  claim has_no_exclusions(cases) == has_no_exclusions(old cases)
 
   for id, report in reports {
     original = reports[report.corrects else continue]
@@ -147,6 +154,7 @@ fn note_replaced(edit cases: Map<Text, CaseFile>, reports: Reports) {
 
 fn note_removed(edit cases: Map<Text, CaseFile>, standing: Reports, duplicates: [Duplicate]) {
   claim have_same_filings(cases, old cases)
+  claim has_no_exclusions(cases) == has_no_exclusions(old cases)
 
   for duplicate in duplicates {
     Duplicate { report, amount, also_in, document, .. } = duplicate
@@ -154,11 +162,15 @@ fn note_removed(edit cases: Map<Text, CaseFile>, standing: Reports, duplicates: 
   }
 }
 
-fn note_excluded(edit cases: Map<Text, CaseFile>, standing: Reports, exclusions: [Exclusion]) {
+fn note_excluded(edit cases: Map<Text, CaseFile>, reports: Reports, exclusions: [Exclusion]) {
+  proved require has_no_exclusions(cases)
   claim have_same_filings(cases, old cases)
+  claim every id, case in cases {
+    case.excluded == rules.excluded_reports(reports, exclusions, id)
+  }
 
   for exclusion in exclusions {
-    filed = standing[exclusion.report]
+    filed = reports[exclusion.report]
     cases[filed.return_id].excluded.push(ExcludedReport {
       id: exclusion.report,
       amount: filed.amount,
@@ -168,7 +180,9 @@ fn note_excluded(edit cases: Map<Text, CaseFile>, standing: Reports, exclusions:
 }
 
 fn audit_return(office: Table, id: Str, case: CaseFile) -> Finding {
-  claim result.id == id and result.reports.size == case.reports.size
+  claim result.id == id
+    and result.excluded == case.excluded
+    and result.reports.size == case.reports.size
   claim every at, row in result.reports { is_row_for(case.reports[at], row) }
   claim if case.reports.all_distinct(report => report.id) {
     rules.is_right(office, case.declared, result)

@@ -1,8 +1,31 @@
 // A report that an examiner excludes counts for nothing.
-import ./input { Batch, Duplicate, Reports }
+import ./input { Batch, Duplicate, Exclusion, Reports }
+
+pub spec fn is_excluded(exclusions: [Exclusion], id: Str) -> Bool {
+  any exclusion in exclusions { exclusion.report == id }
+}
+
+// The rows that are accepted. Each names a standing report of its own, and no report that counts
+// has money taken out for one that doesn't.
+pub spec fn are_valid(batch: Batch, standing: Reports) -> Bool {
+  (every at, exclusion in batch.exclusions {
+    standing.has(exclusion.report) and not is_excluded(batch.exclusions[..at], exclusion.report)
+  })
+    and every duplicate in batch.duplicates {
+      if duplicate.amount > 0 and not is_excluded(batch.exclusions, duplicate.report) {
+        not is_excluded(batch.exclusions, duplicate.also_in)
+      }
+    }
+}
 
 // Returns the ids of the excluded reports, all of which are standing.
 pub fn excluded_ids(batch: Batch, standing: Reports) -> Set<Text> {
+  proved require every id, _ in standing { batch.reports.has(id) }
+  claim succeeds == are_valid(batch, standing)
+  claim if succeeds {
+    every id: Text { result.has(id) == is_excluded(batch.exclusions, id) }
+  }
+
   var excluded = Set<Text>()
   for exclusion in batch.exclusions {
     id = exclusion.report
@@ -21,6 +44,10 @@ pub fn excluded_ids(batch: Batch, standing: Reports) -> Set<Text> {
 // A payment that's taken out of a report that counts would be lost with an excluded `also_in`.
 // Whether it's the filer's money after all is for the office to say.
 fn check_keepers(duplicates: [Duplicate], excluded: Set<Text>) {
+  claim fails == any row in duplicates {
+    row.amount > 0 and excluded.has(row.also_in) and not excluded.has(row.report)
+  }
+
   for duplicate in duplicates {
     Duplicate { report, also_in, amount, .. } = duplicate
     if amount > 0 and excluded.has(also_in) and not excluded.has(report) {

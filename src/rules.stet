@@ -1,18 +1,23 @@
 // The rules of NOTES.md, said of an audit as it's printed. Nothing here is run.
 import ./corrections { is_corrected }
 import ./duplicates { cents_left, cents_removed }
-import ./findings { Audit, Finding, PlacedReport, Shortfall }
-import ./input { Batch, Report, Reports }
+import ./exclusions { is_excluded }
+import ./findings { Audit, ExcludedReport, Finding, PlacedReport, Shortfall }
+import ./input { Batch, Exclusion, Report, Reports }
 import ./money { Amount }
 import ./permitted { Table }
 import ./placement { Filing, Income, Share, is_permitted }
 import ./shortfall { cents_uncovered }
 
-// Each standing report has a return and a permitted line, and their total can be counted.
+// Each standing report has a return and a permitted line, and the total of those that aren't
+// excluded can be counted.
 pub spec fn can_be_audited(batch: Batch, standing: Reports) -> Bool {
   duplicates.are_valid(standing, batch.duplicates)
+    and exclusions.are_valid(batch, standing)
     and (every _, report in standing { has_return_and_line(batch, report) })
-    and standing.keys().sum(id => cents_left(standing, batch.duplicates, id)) <= Int.max_value()
+    and standing.keys().sum(id => {
+      if is_excluded(batch.exclusions, id) { 0 } else { cents_left(standing, batch.duplicates, id) }
+    }) <= Int.max_value()
 }
 
 pub spec fn has_return_and_line(batch: Batch, report: Report) -> Bool {
@@ -26,6 +31,7 @@ pub spec fn is_right_audit(batch: Batch, outcome: Audit) -> Bool {
     and (every at, finding in findings {
       finding.id == batch.returns.key_at(at)
         and lists_effective_reports(batch, finding)
+        and finding.excluded == excluded_reports(batch.reports, batch.exclusions, finding.id)
         and is_right(batch.office, batch.returns.value_at(at), finding)
     })
     and (every id, filed in batch.reports {
@@ -36,13 +42,15 @@ pub spec fn is_right_audit(batch: Batch, outcome: Audit) -> Bool {
     and outcome.totals.uncovered.units == findings.sum(finding => finding.totals.uncovered.units)
 }
 
-// Rules 5 and 6. The finding has each standing report of its return once, and no other. Each is as
-// it was filed, less the double reporting that's documented against it.
+// Rules 5, 6 and 11. The finding has each report of its return once, unless it's corrected or
+// excluded, and no other. Each is as it was filed, less the double reporting that's documented
+// against it.
 pub spec fn lists_effective_reports(batch: Batch, finding: Finding) -> Bool {
   finding.reports.all_distinct(report => report.id)
     and (every report in finding.reports {
       batch.reports.get(report.id) is some(filed)
         and not is_corrected(batch.reports, report.id)
+        and not is_excluded(batch.exclusions, report.id)
         and filed.return_id == finding.id
         and report.payer == filed.payer
         and report.category == filed.category
@@ -51,9 +59,22 @@ pub spec fn lists_effective_reports(batch: Batch, finding: Finding) -> Bool {
     })
     and every id, filed in batch.reports {
       if filed.return_id == finding.id and not is_corrected(batch.reports, id) {
-        any report in finding.reports { report.id == id }
+        is_excluded(batch.exclusions, id) or any report in finding.reports { report.id == id }
       }
     }
+}
+
+// Rule 12. A return's exclusions in the order of their file, with the amounts that were filed.
+pub spec fn excluded_reports(
+  reports: Reports,
+  rows: [Exclusion],
+  return_id: Str,
+) -> [ExcludedReport] {
+  rows.filter_map(row => {
+    filed = try reports.get(row.report)
+    if filed.return_id != return_id { return none }
+    ExcludedReport { id: row.report, amount: filed.amount, reason: row.reason }
+  })
 }
 
 // The finding is right for the reports that it lists, and a return that declares `declared`.

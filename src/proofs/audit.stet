@@ -6,12 +6,15 @@ spec fn holds_reports_of(
   return_id: Str,
   standing: Reports,
   amounts: Map<Text, Amount>,
+  excluded: Set<Text>,
   reports: [Report],
 ) -> Bool {
   reports.all_distinct(report => report.id)
-    and (every report in reports { is_effective_report(return_id, standing, amounts, report) })
+    and (every report in reports {
+      not excluded.has(report.id) and is_effective_report(return_id, standing, amounts, report)
+    })
     and every id, filed in standing {
-      if filed.return_id == return_id {
+      if filed.return_id == return_id and not excluded.has(id) {
         any report in reports { report.id == id }
       }
     }
@@ -30,8 +33,8 @@ spec fn is_effective_report(
     and amounts.get(report.id) == report.amount
 }
 
-spec fn cents_in(amounts: Map<Text, Amount>, id: Str) -> Int {
-  if amounts.get(id) is some(amount) { amount.units } else { 0 }
+spec fn cents_counted(amounts: Map<Text, Amount>, excluded: Set<Text>, id: Str) -> Int {
+  if not excluded.has(id) and amounts.get(id) is some(amount) { amount.units } else { 0 }
 }
 
 spec fn have_same_filings(a: Map<Text, CaseFile>, b: Map<Text, CaseFile>) -> Bool {
@@ -40,6 +43,10 @@ spec fn have_same_filings(a: Map<Text, CaseFile>, b: Map<Text, CaseFile>) -> Boo
       and identical(case.declared, other.declared)
       and case.reports == other.reports
   }
+}
+
+spec fn has_no_exclusions(cases: Map<Text, CaseFile>) -> Bool {
+  every _, case in cases { case.excluded.is_empty() }
 }
 
 spec fn is_row_for(report: Report, row: PlacedReport) -> Bool {
@@ -108,6 +115,7 @@ proof fn rows_are_effective(
   batch: Batch,
   standing: Reports,
   amounts: Map<Text, Amount>,
+  excluded: Set<Text>,
   reports: [Report],
   finding: Finding,
 ) {
@@ -124,7 +132,8 @@ proof fn rows_are_effective(
       and left.units == report.amount.units - cents_removed(batch.duplicates, id)
   }
 
-  require holds_reports_of(finding.id, standing, amounts, reports)
+  require every id: Text { excluded.has(id) == is_excluded(batch.exclusions, id) }
+  require holds_reports_of(finding.id, standing, amounts, excluded, reports)
   require finding.reports.size == reports.size,
     every at, row in finding.reports { is_row_for(reports[at], row) }
   claim rules.lists_effective_reports(batch, finding)

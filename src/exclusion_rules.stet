@@ -1,0 +1,62 @@
+// What an exclusion must never do, said of an audit or a worklist as it's printed. Nothing here is
+// run.
+import ./audit { audit }
+import ./exclusions { is_excluded }
+import ./findings { Audit }
+import ./input { Batch, is_keyed_by_id }
+import ./money { Amount }
+import ./rules { is_right_audit }
+import ./unexplained { Assessment }
+import ./worklist { Worklist }
+import ./worklist_rules { assesses_each_return, is_right_worklist }
+
+// Rule 11. Only the reports of a finding put money on its lines.
+pub proof fn is_never_evidence(batch: Batch, id: Text) {
+  require is_keyed_by_id(batch.reports), is_excluded(batch.exclusions, id)
+  claim if audit(batch) returns found {
+    every finding in found.returns {
+      (every report in finding.reports { report.id != id })
+        and every shortfall in finding.shortfalls { not shortfall.reports.has(id) }
+    }
+  }
+}
+
+// Rule 11 again. `audit` and `draw_up` claim that their answers are right in these senses.
+pub proof fn is_in_no_listed_group(
+  batch: Batch,
+  found: Audit,
+  rounding: Amount,
+  minimum: Amount,
+  list: Worklist,
+  id: Text,
+) {
+  require is_right_audit(batch, found), is_right_worklist(batch, found, rounding, minimum, list)
+  require is_excluded(batch.exclusions, id)
+  claim every listed in list.returns {
+    every group in listed.groups { not group.reports.has(id) }
+  }
+
+  prove every assessments: List<Assessment> {
+    if assesses_each_return(batch, found, rounding, assessments) {
+      every one in assessments {
+        every group in one.groups { not group.reports.has(id) }
+      }
+    }
+  }
+}
+
+// Rule 6. Money that's taken out of a report in the findings is in another report that's there.
+pub proof fn loses_no_payment(batch: Batch) {
+  require is_keyed_by_id(batch.reports)
+  claim if audit(batch) returns found {
+    every finding in found.returns {
+      every row in batch.duplicates {
+        if row.amount > 0 and any report in finding.reports { report.id == row.report } {
+          any keeper in finding.reports {
+            keeper.id == row.also_in and keeper.effective >= row.amount
+          }
+        }
+      }
+    }
+  }
+}

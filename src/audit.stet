@@ -30,6 +30,20 @@ pub fn audit(batch: Batch) -> Audit {
   proved require is_keyed_by_id(batch.reports)
   claim if succeeds { rules.is_right_audit(batch, result) }
 
+  // A return's figures come from the table, what it declares and its own reports that count.
+  claim if succeeds {
+    corrections.standing(batch.reports) returns kept
+      and effective_amounts(kept, batch.duplicates) returns left
+      and every at, finding in result.returns {
+        any case: CaseFile {
+          identical(case.declared, batch.returns.value_at(at))
+            and case.reports == counted_reports(kept.values(), left, batch.exclusions, finding.id)
+            and audit_return(batch.office, finding.id, case) returns _
+            and audit_return(batch.office, finding.id, case) == finding
+        }
+      }
+  }
+
   // Exactly which batches are refused. The claim on `standing` says which corrections are.
   claim if corrections.standing(batch.reports) returns kept {
     succeeds == rules.can_be_audited(batch, kept)
@@ -92,6 +106,13 @@ fn case_files(
     }
   }
 
+  proved require every id: Text { excluded.has(id) == is_excluded(batch.exclusions, id) }
+  claim if succeeds {
+    every id, case in result {
+      case.reports == counted_reports(standing.values(), amounts, batch.exclusions, id)
+    }
+  }
+
   claim succeeds
     == ((every _, report in standing { rules.has_return_and_line(batch, report) })
       and standing.keys().sum(id => cents_counted(amounts, excluded, id)) <= Int.max_value())
@@ -112,6 +133,15 @@ fn case_files(
             and not excluded.has(held.id)
             and is_effective_report(return_id, standing, amounts, held)
         }
+    }
+
+    invariant every return_id, case in cases {
+      case.reports == counted_reports(
+        standing.values()[..standing.size - _rest.size()],
+        amounts,
+        batch.exclusions,
+        return_id,
+      )
     }
 
     invariant every done, filed in standing {

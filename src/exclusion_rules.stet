@@ -1,11 +1,13 @@
 // What an exclusion must never do, said of an audit or a worklist as it's printed. Nothing here is
 // run.
 import ./audit { audit }
+import ./corrections { is_corrected }
+import ./duplicates { cents_removed }
 import ./exclusions { is_excluded }
-import ./findings { Audit }
+import ./findings { Audit, Finding }
 import ./input { Batch, is_keyed_by_id }
 import ./money { Amount }
-import ./rules { is_right_audit }
+import ./rules { can_be_audited, is_right_audit }
 import ./unexplained { Assessment }
 import ./worklist { Worklist }
 import ./worklist_rules { assesses_each_return, is_right_worklist }
@@ -45,18 +47,32 @@ pub proof fn is_in_no_listed_group(
   }
 }
 
-// Rule 6. Money that's taken out of a report in the findings is in another report that's there.
+// Rule 6. Money that's taken out of a report in a finding is in another report that's there.
 pub proof fn loses_no_payment(batch: Batch) {
   require is_keyed_by_id(batch.reports)
   claim if audit(batch) returns found {
-    every finding in found.returns {
-      every row in batch.duplicates {
-        if row.amount > 0 and any report in finding.reports { report.id == row.report } {
-          any keeper in finding.reports {
-            keeper.id == row.also_in and keeper.effective >= row.amount
-          }
-        }
-      }
+    every finding in found.returns { keeps_its_payments(batch, finding) }
+  }
+
+  prove if audit(batch) returns _ and corrections.standing(batch.reports) returns kept {
+    can_be_audited(batch, kept)
+  }
+
+  prove if audit(batch) returns _ {
+    every row in batch.duplicates {
+      batch.reports.get(row.report) is some(repeat)
+        and batch.reports.get(row.also_in) is some(keeper)
+        and repeat.return_id == keeper.return_id
+        and not is_corrected(batch.reports, row.also_in)
+        and keeper.amount.units - cents_removed(batch.duplicates, row.also_in) >= row.amount.units
+    }
+  }
+}
+
+spec fn keeps_its_payments(batch: Batch, finding: Finding) -> Bool {
+  every row in batch.duplicates {
+    if row.amount > 0 and any report in finding.reports { report.id == row.report } {
+      any keeper in finding.reports { keeper.id == row.also_in and keeper.effective >= row.amount }
     }
   }
 }

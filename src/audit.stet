@@ -30,7 +30,8 @@ pub fn audit(batch: Batch) -> Audit {
   proved require is_keyed_by_id(batch.reports)
   claim if succeeds { rules.is_right_audit(batch, result) }
 
-  // A return's figures come from the table, what it declares and its own reports that count.
+  // A return's figures come from the table, what it declares and its own reports that count. Rule
+  // 13 follows from this, in `other_returns_keep_their_figures`.
   claim if succeeds {
     corrections.standing(batch.reports) returns kept
       and effective_amounts(kept, batch.duplicates) returns left
@@ -95,6 +96,7 @@ fn case_files(
   excluded: Set<Text>,
 ) -> Map<Text, CaseFile> {
   proved require is_keyed_by_id(standing)
+  proved require every id: Text { excluded.has(id) == is_excluded(batch.exclusions, id) }
   claim if succeeds {
     result.keys() == batch.returns.keys() and has_no_exclusions(result)
   }
@@ -103,13 +105,7 @@ fn case_files(
     every id, case in result {
       identical(case.declared, batch.returns[id])
         and holds_reports_of(id, standing, amounts, excluded, case.reports)
-    }
-  }
-
-  proved require every id: Text { excluded.has(id) == is_excluded(batch.exclusions, id) }
-  claim if succeeds {
-    every id, case in result {
-      case.reports == counted_reports(standing.values(), amounts, batch.exclusions, id)
+        and case.reports == counted_reports(standing.values(), amounts, batch.exclusions, id)
     }
   }
 

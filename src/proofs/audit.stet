@@ -201,24 +201,4 @@ proof fn notes_change_no_figure(office: Table, id: Str, a: CaseFile, b: CaseFile
       and audit_return(office, id, b) returns second {
     have_same_figures(first, second)
   }
-
-  prove if audit_return(office, id, a) returns first
-      and audit_return(office, id, b) returns second {
-    first.totals == second.totals
-  }
-
-  prove if audit_return(office, id, a) returns first
-      and audit_return(office, id, b) returns second {
-    first.reports == second.reports
-  }
-
-  prove if audit_return(office, id, a) returns first
-      and audit_return(office, id, b) returns second {
-    first.lines == second.lines
-  }
-
-  prove if audit_return(office, id, a) returns first
-      and audit_return(office, id, b) returns second {
-    first.shortfalls == second.shortfalls
-  }
 }

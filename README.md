@@ -55,6 +55,20 @@ instead of B3.
 code is 0 if every return is covered, 1 if any is flagged, 2 if the input is refused, and 3 if output
 was lost. A million reports take about 4 seconds and 1 GB of memory.
 
+## Excluding a report
+When a filer shows that a report is wrong, and its payer hasn't corrected it, give the report and the
+reason in the `--excluded` file. It then counts for nothing, in the findings and in the worklist. Its
+return's findings show it with the amount that was filed, just before the table of reports:
+
+```text
+  Excluded    Amount  Reason
+  B3        5,000.00  paid to a namesake
+```
+
+If the excluded report is the `also_in` of double reporting, that payment would be lost from the
+other report too. So that row of the duplicates file is refused, unless the other report is excluded
+as well or the amount is 0. Restate the row against a report that counts, or remove it.
+
 ## The worklist
 Most people file in whole dollars, while payers report cents, so the findings flag many honest
 filers for a few cents. `--worklist` prints just the returns worth opening in their place, largest
@@ -112,6 +126,7 @@ Each is CSV in UTF-8, with a header. Amounts are written as 1200 or 1200.50.
 | `--returns` | return, line, amount | what a return declares on a line. A line with no row has 0 |
 | `--reports` | report, return, payer, category, amount, corrects | what a payer reported. `corrects` is blank, or the report that this one replaces |
 | `--duplicates` (optional) | report, also_in, amount, document, payment (optional) | that this much of `report` is also in `also_in`, as the document shows. It's taken out of `report` |
+| `--excluded` (optional) | report, reason | that an examiner has excluded this whole report, and why |
 
 `payment` says which of a return's payments the row is about, as in "invoice 17". Give a payment one
 row for each report that repeats it, all with the same `also_in`.
@@ -131,11 +146,13 @@ that's cut short, but is still valid CSV, goes unnoticed.
 
 ## How sure it is
 The proofs run from the rows that were read to the findings or the worklist that's handed to the
-printer. src/rules.stet states what they say of an audit, and src/worklist_rules.stet of a worklist.
+printer. src/rules.stet states what they say of an audit, src/worklist_rules.stet of a worklist, and
+src/exclusion_rules.stet of an excluded report.
 
 **Proved:**
-- Each return has one finding, which lists each standing report of that return once, and no other.
-  A corrected report is dropped whole, and only for a correction with its return or its payer.
+- Each return has one finding, which lists each standing report of that return once, unless it's
+  excluded, and no other. A corrected report is dropped whole, and only for a correction with its
+  return or its payer.
 - A report counts for what was filed, less exactly the double reporting that's documented against
   it. The report that's said to keep the payment is another one on the same return. It has enough
   left for all the payments that stay in it.
@@ -143,9 +160,16 @@ printer. src/rules.stet states what they say of an audit, and src/worklist_rules
   its rows name.
 - With no `payment` column, each document counts as one payment, and the rows that cite it never
   remove it as many times as it was reported.
+- An excluded report is in no table of reports, so it's on no line and in no total, and it's in no
+  group of the findings or the worklist. Money that's taken out of a report that counts never stays
+  in one that's excluded.
+- A finding lists just the exclusions of its return's reports, once each and in the order of their
+  file, with the reason and the amount that was filed.
+- If a batch is accepted both with and without some exclusions, every return that they don't concern
+  has the same totals, placement, lines and groups in its findings.
 - Once its rows are read, a batch is refused if it breaks one of NOTES.md's rules on corrections,
-  double reporting, missing returns, unknown categories or the largest total, and for no other
-  reason. The worklist refuses the same batches.
+  double reporting, exclusions, missing returns, unknown categories or the largest total, and for no
+  other reason. The worklist refuses the same batches.
 
 **Where the proof stops:** a file with no `payment` column doesn't say which payment a row is about,
 so the program goes by the row's document. It then isn't proved that every payment still counts once,
@@ -199,6 +223,7 @@ proved that in a worklist from answers that pass:
 The tests run drawn audits through the command, compare its JSON with a brute-force model, and
 compare every word and figure of its text with that JSON. A second model says which of a batch's
 random edits are refused, and at which row, with and without named payments. Other tests draw
-payments that have to count once, and stray quotes and line breaks that have to be refused. A third model
-works out the worklist of drawn seasons, which the command's JSON and text have to match. A script
-runs large batches through the built program, with and without `--worklist`.
+payments that have to count once, and stray quotes and line breaks that have to be refused. A third
+model works out the worklist of drawn seasons, which the command's JSON and text have to match. All
+three models have exclusions. A script runs large batches through the built program, with and without
+`--worklist`.

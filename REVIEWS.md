@@ -1,0 +1,56 @@
+# Reviews
+
+## 2027-01-09: the whole program, after `--excluded`
+**No bug found.** The gaps below are for the owner to decide.
+
+### What was tried
+All of it was run through the built program.
+- 1,500 drawn batches, of up to 120 reports and 25 lines, with corrections, named payments and
+  exclusions. The findings and the worklist, as JSON, agreed with a separate maximum flow in Python
+  on 1,243, and the other 257 were rightly refused.
+- Exclusions of a correction, and of either report or both reports of double reporting. The largest
+  amount, with allowances. A minimum at the unexplained amount, and a cent above it. Bad options.
+- Byte-order marks, CRLF, lone CRs, stray quotes, control characters, other scripts and encodings,
+  empty files, a file's content twice, and one file given as another.
+- Pipes, a link, a file that's swapped during runs, the output as input, and full or closed output.
+- test/large.py at ten times its size: 1 to 7 seconds a run. A million returns with half of their
+  reports excluded: about 4 seconds (14 in one run, which didn't recur), and 1.4 GB.
+
+### Gaps for the owner, worst first
+The table permits `fees` on business and other, and `card` on business. Only gap 7 gives a warning.
+
+1. **Excluding a correction also drops its original** (in NOTES.md, but not README.md). Acme reports
+   5,000 for ann, who declares 0, and then corrects it to 50,000 by a slip. The examiner excludes the
+   correction. Ann is covered, though nobody disproved the 5,000. The findings show it as replaced,
+   but the worklist only counts her as covered. The same happens if the correction moved her report
+   to bo, and bo has it excluded. Should the original come back, or the row be refused?
+2. **With no `payment` column, a payment can be lost** (in README.md). Three reports of 100, with
+   A,C,100 and B,C,100 under one document, leave 100. Three of 200, with A,B,100 and B,C,100 and
+   C,A,100 under two documents, leave 300. A filer who declares that much is covered. A misspelled
+   header, `payments`, has the same effect. Should the column be required?
+3. **With no `payment` column, one payment can stay in two reports** (new). Ann declares business 100
+   and other 200. A is fees of 300, B and C are card reports of 100, and one payment of 100 is in all
+   three. The rows A,B,100 and A,C,100 cite one document. The program takes 200 out of A, keeps both
+   B and C, and flags her for 100. Whichever one report keeps the payment, she's covered. NOTES.md
+   says that each document is one payment, and by that the answer is wrong. It isn't counted as a
+   bug because the same rows are right for two payments under one letter, and NOTES.md says to give
+   one payment's rows the same `also_in`. With the payment named, they're refused. Should they be
+   refused without it too?
+4. **A mistyped `corrects` within one payer clears a stranger** (in README.md). Acme's correction of
+   50 for bo names its report of 9,000 for ann, who declares 0. Both are covered.
+5. **A name in the wrong case flags an honest filer, or clears another** (exact matching is in
+   NOTES.md). Ann has fees of 9,000, and declares business 5,000 and other 4,000. If her second row
+   says `Ann`, or the table's says `Fees,other`, she's listed for 4,000. Unlike a misspelled line,
+   neither is marked. Rows for "Invoice 1" and "invoice 1" take one payment out twice.
+6. **A file that's cut short flags an honest filer** (in README.md). If the returns end at `90` of
+   `9000`, she's short by 8,910. If the reports end just before a `corrects`, the original of 9,000
+   and its correction of 5,000 both count. Neither file ends in a line break, which could be a sign.
+7. **A disproved payment that's in two reports can't be excluded** (NOTES.md's open question). A
+   namesake's fee F of 2,000 is also in ann's card report C of 10,000, and she declares 8,000. With F
+   excluded, the row C,F,2000 is refused. If it's removed, as the refusal suggests, or turned round,
+   she's flagged for the namesake's 2,000. Only a made-up correction clears her.
+8. **The direction of a row can decide the verdict** (in README.md). A fee of 100 is paid by card and
+   declared on other. It's covered if the fee report keeps it, and flagged if the card report does.
+
+README.md's slow case, a chain of 20,000 lines, took 15 seconds. It's as slow for the findings, though
+README.md only says so of the worklist. No real table is likely to be that long.

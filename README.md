@@ -145,63 +145,63 @@ A line break inside a cell is refused too, since stray quotes could otherwise sw
 that's cut short, but is still valid CSV, goes unnoticed.
 
 ## How sure it is
-The proofs run from the rows that were read to the findings or the worklist that's handed to the
-printer. src/rules.stet states what they say of an audit, src/worklist_rules.stet of a worklist, and
-src/exclusion_rules.stet of an excluded report.
+The proofs start once the files have been read, and end before anything is printed. The rules are
+stated in src/rules.stet, src/worklist_rules.stet and src/exclusion_rules.stet.
 
 **Proved:**
-- Each return has one finding, which lists each standing report of that return once, unless it's
-  excluded, and no other. A corrected report is dropped whole, and only for a correction with its
-  return or its payer.
-- A report counts for what was filed, less exactly the double reporting that's documented against
-  it. The report that's said to keep the payment is another one on the same return. It has enough
-  left for all the payments that stay in it.
+- Each return has one finding. It counts each of that return's reports once, except those that are
+  corrected or excluded, and it counts no others.
+- A corrected report is dropped whole, and its correction has the same return or the same payer.
+- A report's effective amount is what was filed, less exactly the double reporting that's documented
+  against it. The report that keeps the payment (`also_in`) is another one on the same return, and
+  has enough left for all the payments that stay in it.
 - Each named payment stays in exactly one report, and is taken once out of each other report that
   its rows name.
-- With no `payment` column, each document counts as one payment, and the rows that cite it never
-  remove it as many times as it was reported.
-- An excluded report is in no table of reports, so it's on no line and in no total, and it's in no
-  group of the findings or the worklist. Money that's taken out of a report that counts never stays
-  in one that's excluded.
+- With no `payment` column, a payment whose rows all cite one document is taken out fewer times than
+  it was reported.
+- An excluded report is on no line, in no total, and in no group of the findings or the worklist.
+  Money that's taken out of a report that counts never stays in one that's excluded.
 - A finding lists just the exclusions of its return's reports, once each and in the order of their
   file, with the reason and the amount that was filed.
-- If a batch is accepted both with and without some exclusions, every return that they don't concern
-  has the same totals, placement, lines and groups in its findings.
-- Once its rows are read, a batch is refused if it breaks one of NOTES.md's rules on corrections,
-  double reporting, exclusions, missing returns, unknown categories or the largest total, and for no
-  other reason. The worklist refuses the same batches.
+- Excluding a report changes no other return's totals, placement, lines or groups in the findings,
+  as long as the files are accepted both with and without the exclusion.
+- Files that could be read are refused if they break one of NOTES.md's rules on corrections, double
+  reporting, exclusions, missing returns, unknown categories or the largest total, and for no other
+  reason. The worklist refuses the same files.
 
 **Where the proof stops:** a file with no `payment` column doesn't say which payment a row is about,
 so the program goes by the row's document. It then isn't proved that every payment still counts once,
-and these two cases lose one with no warning. Both are refused if the payments are named.
+and these three cases go wrong with no warning. All are refused if the payments are named.
 - **One payment under several documents.** Take three reports of 200, and the rows A,B,100 and
   B,C,100 and C,A,100. With one document they're refused. If one row cites another, they're accepted
   and leave 300. If it was really one payment, 400 was paid.
 - **Several payments under one document.** Take three reports of 100, and the rows A,C,100 and
   B,C,100. With two documents they're refused. With one, they're accepted and leave 100. If they were
   really two payments, at least 200 was paid.
+- **One payment with two different `also_in`s.** The rows A,B,100 and A,C,100 are accepted, even with
+  one document. They take 200 out of A, and leave the payment in both B and C. The total is right,
+  but if the categories differ, an honest filer can be flagged.
 
 Nor can the program tell whether a row names the right report or payment. A mistyped `corrects` is
 refused if it names a report of both another payer and another return, but a mistyped id within one
 payer or one return goes unnoticed.
 
-**Checked on every run.** The search for a placement isn't proved. Its answer goes through a check,
-and the program stops without any findings if that fails. It's proved that in the findings from an
-answer that passes:
+**Checked on every run.** The search for a placement isn't proved. The program checks its answer, and
+stops without any findings if the check fails. It's proved that whenever the check passes:
 - What's placed of each report and what's uncovered add up to its effective amount, to the cent. The
   totals of each return and of the batch are the sums of those figures.
-- Money is only on permitted lines, no line absorbs more than was declared, and each line is shown
-  with what was put on it.
-- No permitted placement leaves less uncovered, and a return is flagged just if something is
+- Money is only on permitted lines, no line absorbs more than was declared, and each declared line
+  is shown with what was put on it.
+- No permitted placement leaves less uncovered, and a return is flagged exactly when something is
   uncovered. So a return that could be covered is never flagged.
 - Each group lists exactly the lines that its reports may use, once each, and exceeds them by the
   amount shown. No two groups share a report or a line, and their shortfalls add up to what's
   uncovered.
 
 The worklist searches again, with the allowances, and that answer goes through the same check. It's
-proved that in a worklist from answers that pass:
-- A return's unexplained amount is what some permitted placement leaves with the allowances, and
-  none leaves less. Only a return whose amounts are all whole has allowances.
+proved that whenever the checks pass:
+- A return's unexplained amount is the least that any permitted placement leaves uncovered with the
+  allowances. Only a return whose amounts are all whole has allowances.
 - The returns that are listed are just those whose unexplained amount is above 0 and reaches the
   minimum. They're largest first, with ties in the order of their file.
 - Each group lists exactly the lines that its reports may use, and exceeds them and their allowances
@@ -212,10 +212,12 @@ proved that in a worklist from answers that pass:
 **Only tested:**
 - That the program finishes without a panic, which includes the search passing its check.
 - That a group has no report needlessly, and that unrelated shortfalls are shown apart.
-- Reading the CSV files and their amounts, which rows are unreadable, and the file, row and words of
-  a refusal. That includes that no row is read as part of another.
+- Reading the CSV files and their amounts. That includes refusing a blank reason, document or
+  payment, refusing a repeated report or declared line, and never reading a row as part of another.
+- The file, row and words of a refusal.
 - A finding's lists of replaced reports and of removals.
-- The order of a listed return's groups, and its lists of reports and of lines not in the table.
+- In the worklist, the order of a return's groups, its table of reports (including that none of them
+  is excluded), and its lines that aren't in the office's table.
 - Reading `--rounding` and `--minimum`, and that those are the amounts that the worklist goes by.
 - Writing the findings or the worklist as text or JSON, the exit code, and that a refusal prints
   nothing else.

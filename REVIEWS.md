@@ -54,3 +54,54 @@ The table permits `fees` on business and other, and `card` on business. Only gap
 
 README.md's slow case, a chain of 20,000 lines, took 15 seconds. It's as slow for the findings, though
 README.md only says so of the worklist. No real table is likely to be that long.
+
+## 2027-01-09: a second look, where the first didn't
+**No bug found.** The gaps below add to the eight above, which weren't gone through again.
+
+### What was tried
+All of it was run through the built program.
+- 1,000 batches built from known payments, each in up to three reports, with corrections and
+  exclusions. None was refused. The effective amounts were the true ones, and the shortfalls and their
+  reports matched a search of every subset, in the findings and at three `--rounding`s. Shuffling the
+  rows and columns changed no group, and the findings' text had the same amounts as their JSON.
+- 1,387 spellings of amounts, with long runs of zeros and digits. Each was read exactly or rightly
+  refused.
+- Other row endings, spreadsheet leftovers, files with just a header, extra columns that mean
+  something, the rows of refusals after blank lines, and empty or odd option values.
+- Input that stalls for 35 seconds, a reader that stalls for 70, pipes that don't block, signals, and
+  output that's cut one byte short. No incomplete run exited with 0 or 1.
+- A million reports in new shapes: half of them corrections, all in one report's double reporting,
+  150-character ids, 300 ignored columns, and a file of 4.5 GB. Each took 2 to 7 seconds.
+
+### Gaps for the owner, worst first
+The table is as above. Only gaps 13 and 14 give a warning.
+
+9. **A file whose rows end in U+0085 can be read as having no rows.** That's a mainframe's line ending,
+   as `iconv` leaves it, and U+2028 does the same. The whole file is then its header, which passes if
+   the last column is an ignored one or `payment`. Ann declares 0, and the reports are
+   `report,return,payer,category,amount,corrects,note` and `A1,ann,Acme,fees,9000,,x`, with those
+   endings. She's covered, and the exit code is 0. In a duplicates file that ends its header with
+   `payment`, every row is lost, and an honest filer is flagged. It isn't counted as a bug, since such
+   a file isn't CSV and the owner defined a line break as CR or LF, but it's the harm that rule 7 is
+   there to stop. Should these be refused, as a lone CR is?
+10. **An ignored column can say the opposite of what's done** (ignoring them is in NOTES.md). With the
+    header `report,amount,reason`, the row `C,2000,part is a namesake's` excludes all of a report of
+    10,000, and a filer who declares 0 is covered. An examiner who meets gap 7 might well try that.
+    An exclusion's `return` column isn't checked either, so `bo,A1,namesake` clears ann. With a `year`
+    column, reports of 5,000 and 4,000 for two years flag a filer who declared one year's 5,000.
+    Should `amount` be refused in the exclusions, and `return` be checked?
+11. **A thousands separator can make a correction**, if reports have numbers for ids and the row
+    leaves off its last comma. After `200,ann,Acme,fees,50000,` the row `201,ann,PayCo,card,41,200`
+    is a report of 41 that replaces report 200. Ann declares 10,000 and is covered, when she's short by
+    81,200. It takes two slips, and the findings do show the replacement.
+12. **Text that looks right may not be.** "José" with its accent encoded in two ways is two returns,
+    which flags an honest filer as in gap 5. A reason or a document of one invisible character (U+200E
+    or U+200B) isn't blank, so a report can be excluded with no reason showing.
+13. **A file that isn't UTF-8 is refused with no row**, so one Windows-1252 "é" is hard to find.
+14. **A payer's withdrawal can stop the batch** (it follows from NOTES.md). Acme reports under a return
+    that doesn't exist, and corrects that to 0. The correction is refused until a return is made up.
+
+Some tables are slower than README.md's figures for a million reports. With a category that's
+permitted on 50 lines, they take 6 to 10 seconds and up to 4.5 GB, and on 200 lines about 20 seconds.
+On one return whose shortfall passes along a chain of just 100 lines, the findings take 16 seconds and
+the worklist 34. No real office is likely to have the last two.

@@ -848,3 +848,32 @@ test "a reason can't forge a heading or control the terminal" with scenarios {
       and not output.contains("\u{b}")
   })
 }
+
+// Writes these rows, under a table that permits fees on business and other, and card on business.
+fn write_fees_and_cards(returns: [Str], reports: [Str]) {
+  write_file("permitted.csv", "category,line\nfees,business\nfees,other\ncard,business\n")
+  write_file("returns.csv", "return,line,amount\n{returns.join("\n")}\n")
+  write_reports("{reports.join("\n")}\n")
+}
+
+test "a row that excludes part of a report doesn't exclude all of it" with scenarios {
+  with_example(() => {
+    write_fees_and_cards(["ann,business,0"], ["C,ann,PayCo,card,10000,"])
+    write_file("excluded.csv", "report,amount,reason\nC,2000,part is a namesake's\n")
+    message = "C was filed for 10,000.00 and not 2,000.00, and a report is only excluded whole"
+    expect run_command(with_excluded + each("", " --worklist"))
+      == refused("excluded.csv:2: {message}")
+  })
+}
+
+test "an exclusion that's meant for one return doesn't clear another" with scenarios {
+  with_example(() => {
+    write_fees_and_cards(
+      ["ann,business,0", "bo,business,0"],
+      ["A1,ann,PayCo,card,10000,", "B1,bo,Acme,fees,700,"],
+    )
+    write_file("excluded.csv", "return,report,reason\nbo,B1,namesake\nbo,A1,namesake\n")
+    expect run_command(with_excluded + each("", " --worklist"))
+      == refused("excluded.csv:3: A1 is a report for ann, and not for bo")
+  })
+}

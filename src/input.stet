@@ -54,8 +54,9 @@ pub fn Duplicate.refusal(self, message: Str) -> Refusal {
   Refusal { file: :duplicates, row: @row, message }
 }
 
-// An examiner's decision that a report, which its filer has disproved, counts for nothing.
-pub data Exclusion { row: Int, report: Text, reason: Text }
+// An examiner's decision that a report, which its filer has disproved, counts for nothing. `amount`
+// and `return_id` are what the row says of that report, or none if it doesn't say.
+pub data Exclusion { row: Int, report: Text, reason: Text, amount: Amount?, return_id: Text? }
 
 pub fn Exclusion.refusal(self, message: Str) -> Refusal {
   Refusal { file: :excluded, row: @row, message }
@@ -127,11 +128,19 @@ pub fn read_duplicates(text: Str) -> List<Duplicate> {
 
 pub fn read_exclusions(text: Str) -> List<Exclusion> {
   var exclusions = List<Exclusion>(), sheet = Sheet(:excluded, text, ["report", "reason"])
+  has_amounts = sheet.has_column("amount")
+  has_returns = sheet.has_column("return")
   while sheet.next() {
     exclusions.push(Exclusion {
       row: sheet.reader.line,
       report: sheet.name("report"),
       reason: sheet.name("reason"),
+      amount: if has_amounts and sheet.is_filled("amount") { sheet.amount() } else { none },
+      return_id: if has_returns and sheet.is_filled("return") {
+        sheet.name("return")
+      } else {
+        none
+      },
     })
   }
 
@@ -179,6 +188,8 @@ fn Sheet.cell(self, column: Str) -> Str {
   at = @header.find(column) else panic("a column is looked for before it's read")
   unicode.trim(@reader.row[at])
 }
+
+fn Sheet.is_filled(self, column: Str) -> Bool { not @cell(column).is_empty() }
 
 fn Sheet.name(self, column: Str) -> Str {
   name = @cell(column)

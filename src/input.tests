@@ -136,8 +136,33 @@ test "the payment column can't be given twice" {
 }
 
 test "an exclusion remembers its row" {
-  expect read_exclusions("Examiner,Reason,REPORT\n\n12, stolen identity , D1\n")
-    == [Exclusion { row: 3, report: "D1", reason: "stolen identity" }]
+  expect read_exclusions("Examiner,Reason,REPORT\n\n12, stolen identity , D1\n") == [
+    Exclusion { row: 3, report: "D1", reason: "stolen identity", amount: none, return_id: none },
+  ]
+}
+
+test "an exclusion may give its report's amount and return, or leave either blank" {
+  rows = read_exclusions("report,reason, Amount,RETURN\nA,x, 12.5 , ann \nB,x,0,\nC,x, ,bo")
+  expect rows.map(row => row.amount?.units) == [1250, 0, none]
+  expect rows.map(row => row.return_id) == ["ann", none, "bo"]
+}
+
+test "an exclusion's amount is read like any other" {
+  text = each("half", "-5", "12.000")
+  expect read_exclusions("report,reason,amount\nA,namesake,{text}") fails Refusal {
+    file: :excluded,
+    row: 2,
+    message: "{text} isn't an amount, such as 0, 1200 or 1200.50",
+  }
+}
+
+test "an exclusion's amount or return can't be given twice" {
+  column = each("amount", "return")
+  expect read_exclusions("report,reason,{column},{column}\n") fails Refusal {
+    file: :excluded,
+    row: 1,
+    message: "the header has more than one column called {column}",
+  }
 }
 
 test "an exclusion needs its report and its reason" {

@@ -47,6 +47,23 @@ pub proof fn is_in_no_listed_group(
   }
 }
 
+// Rule 14. Nobody is cleared of more than the examiner wrote, or by a row that's meant for another.
+pub proof fn clears_just_what_its_row_says(batch: Batch) {
+  require is_keyed_by_id(batch.reports)
+  claim if audit(batch) returns found {
+    every finding in found.returns {
+      every shown in finding.excluded {
+        every row in batch.exclusions {
+          if row.report == shown.id {
+            (row.amount else shown.amount) == shown.amount
+              and (row.return_id else finding.id) == finding.id
+          }
+        }
+      }
+    }
+  }
+}
+
 // Rule 6. Money that's taken out of a report in a finding is in another report that's there.
 pub proof fn loses_no_payment(batch: Batch) {
   require is_keyed_by_id(batch.reports)

@@ -5,11 +5,14 @@ pub spec fn is_excluded(exclusions: [Exclusion], id: Str) -> Bool {
   any exclusion in exclusions { exclusion.report == id }
 }
 
-// The rows that are accepted. Each names a standing report of its own, and no report that counts
-// has money taken out for one that doesn't.
+// The rows that are accepted. Each names a standing report of its own, and says nothing of it that
+// its payer didn't. No report that counts has money taken out for one that doesn't.
 pub spec fn are_valid(batch: Batch, standing: Reports) -> Bool {
   (every at, exclusion in batch.exclusions {
-    standing.has(exclusion.report) and not is_excluded(batch.exclusions[..at], exclusion.report)
+    standing.get(exclusion.report) is some(filed)
+      and (exclusion.amount is none or exclusion.amount == filed.amount)
+      and (exclusion.return_id is none or exclusion.return_id == filed.return_id)
+      and not is_excluded(batch.exclusions[..at], exclusion.report)
   })
     and every duplicate in batch.duplicates {
       if duplicate.amount > 0 and not is_excluded(batch.exclusions, duplicate.report) {

@@ -13,7 +13,13 @@ fn rows_of(text: Str) -> List<Row> {
   text.words().map(row => row.split(',').map(cell => Text(cell)))
 }
 
-fn valid_files(names_payments: Bool, has_exclusions: Bool) -> Files {
+table Exclusions         | rows: Str {
+  no_rows                | ""
+  plain                  | "F,namesake H,namesake"
+  with_amount_and_return | "F,namesake,2,ann H,namesake,1,bo"
+}
+
+fn valid_files(names_payments: Bool, exclusions: Exclusions) -> Files {
   [
     rows_of("fees,business card,business card,other"),
     rows_of("ann,business,2 ann,other,1 bo,business,1"),
@@ -24,7 +30,7 @@ fn valid_files(names_payments: Bool, has_exclusions: Bool) -> Files {
     } else {
       rows_of("A,B,1,letter C,A,1,letter F,A,1,invoice")
     },
-    if has_exclusions { rows_of("F,namesake H,namesake") } else { [] },
+    rows_of(exclusions.rows),
   ]
 }
 
@@ -33,10 +39,10 @@ table header(file: InputFile) -> Str {
   :returns    => "return,line,amount"
   :reports    => "report,return,payer,category,amount,corrects"
   :duplicates => "report,also_in,amount,document,payment"
-  :excluded   => "report,reason"
+  :excluded   => "report,reason,amount,return"
 }
 
-// The payment column is left off if the rows have no cell for it.
+// An optional column is left off if the rows have no cell for it.
 fn columns_of(files: Files, file: InputFile) -> List<Text> {
   columns = rows_of(header(file))[0]
   columns[..files[Int(file)].first()?.size else columns.size]
@@ -104,7 +110,9 @@ fn unreadable_rows(files: Files) -> List<Fault> {
       row[..5].has("") or cents(row[4]) is none or earlier.any(other => other[0] == row[0])
     })
     + faults_in(files, :duplicates, (row, _) => row.has("") or cents(row[2]) is none)
-    + faults_in(files, :excluded, (row, _) => row.has(""))
+    + faults_in(files, :excluded, (row, _) => {
+      row[..2].has("") or (row.get(2) is some(amount) and amount != "" and cents(amount) is none)
+    })
 }
 
 fn bad_corrections(files: Files) -> List<Fault> {
@@ -187,7 +195,10 @@ fn bad_duplicates(files: Files) -> List<Fault> {
 
 fn bad_exclusions(files: Files) -> List<Fault> {
   faults_in(files, :excluded, (row, earlier) => {
-    standing_report(files, row[0]) is none or earlier.any(other => other[0] == row[0])
+    report = standing_report(files, row[0]) else return true
+    earlier.any(other => other[0] == row[0])
+      or (row.get(2) is some(amount) and amount != "" and cents(amount) != cents(report[4]))
+      or (row.get(3) is some(filer) and filer != "" and filer != report[1])
   })
 }
 
@@ -261,14 +272,14 @@ type Edits = List<Edit> where it.size <= 4
 
 test "a batch is refused just if it breaks a rule, and at a row that does" (changes: Edits) {
   for names_payments in [false, true] {
-    for has_exclusions in [false, true] {
-      check_edits(valid_files(names_payments, has_exclusions), changes)
+    for exclusions in Exclusions.all {
+      check_edits(valid_files(names_payments, exclusions), changes)
     }
   }
 }
 
 test "every edit of one cell is refused or accepted as the model says" {
-  valid = valid_files(each(false, true), each(false, true))
+  valid = valid_files(each(false, true), each(Exclusions.all))
   for file in InputFile.all {
     for row in 0..valid[Int(file)].size {
       for column, name in columns_of(valid, file) {

@@ -87,6 +87,8 @@ all, but the rest of the card report is, that still takes a correction of the ca
 ## Other rules of exclusions
 - An exclusion is refused if its report or its reason is blank, if there's no such report, if the
   report has been replaced, or if an earlier row excludes it.
+- It's also refused if it has an `amount` that isn't what the payer filed, before any double reporting
+  is taken out, or a `return` that isn't the report's.
 - An excluded report's return and category have to exist, but its amount doesn't count toward the
   largest total.
 - A return's exclusions are shown in the order of their file, each with the amount that was filed.

@@ -65,6 +65,9 @@ return's findings show it with the amount that was filed, just before the table 
   B3        5,000.00  paid to a namesake
 ```
 
+A report is only excluded whole. If the file has an `amount` or a `return` column, a row is refused
+unless those are what the payer filed. A blank cell there isn't checked.
+
 If the excluded report is the `also_in` of double reporting, that payment would be lost from the
 other report too. So that row of the duplicates file is refused, unless the other report is excluded
 as well or the amount is 0. Restate the row against a report that counts, or remove it.
@@ -126,7 +129,7 @@ Each is CSV in UTF-8, with a header. Amounts are written as 1200 or 1200.50.
 | `--returns` | return, line, amount | what a return declares on a line. A line with no row has 0 |
 | `--reports` | report, return, payer, category, amount, corrects | what a payer reported. `corrects` is blank, or the report that this one replaces |
 | `--duplicates` (optional) | report, also_in, amount, document, payment (optional) | that this much of `report` is also in `also_in`, as the document shows. It's taken out of `report` |
-| `--excluded` (optional) | report, reason | that an examiner has excluded this whole report, and why |
+| `--excluded` (optional) | report, reason, amount (optional), return (optional) | that an examiner has excluded this whole report, and why |
 
 `payment` says which of a return's payments the row is about, as in "invoice 17". Give a payment one
 row for each report that repeats it, all with the same `also_in`.
@@ -161,6 +164,7 @@ stated in src/rules.stet, src/worklist_rules.stet and src/exclusion_rules.stet.
   it was reported.
 - An excluded report is on no line, in no total, and in no group of the findings or the worklist.
   Money that's taken out of a report that counts never stays in one that's excluded.
+- No report is excluded by a row that gives another amount or another return for it.
 - A finding lists just the exclusions of its return's reports, once each and in the order of their
   file, with the reason and the amount that was filed.
 - Excluding a report changes no other return's totals, placement, lines or groups in the findings,

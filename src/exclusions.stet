@@ -1,5 +1,6 @@
 // A report that an examiner excludes counts for nothing.
-import ./input { Batch, Duplicate, Exclusion, Reports }
+import ./input { Batch, Duplicate, Exclusion, Report, Reports }
+import ./money { show }
 
 pub spec fn is_excluded(exclusions: [Exclusion], id: Str) -> Bool {
   any exclusion in exclusions { exclusion.report == id }
@@ -33,15 +34,28 @@ pub fn excluded_ids(batch: Batch, standing: Reports) -> Set<Text> {
   for exclusion in batch.exclusions {
     id = exclusion.report
     if not batch.reports.has(id) { fail exclusion.refusal("there's no report {id}") }
-    if not standing.has(id) {
-      fail exclusion.refusal("{id} has been replaced, so look at its correction")
-    }
-
+    filed = standing.get(id)
+      else fail exclusion.refusal("{id} has been replaced, so look at its correction")
+    check_as_filed(exclusion, filed)
     if not excluded.add(id) { fail exclusion.refusal("{id} is already excluded") }
   }
 
   check_keepers(batch.duplicates, excluded)
   excluded
+}
+
+// The amount is the payer's, before any double reporting is taken out of it.
+fn check_as_filed(exclusion: Exclusion, filed: Report) {
+  if exclusion.return_id is some(return_id) and return_id != filed.return_id {
+    fail exclusion.refusal("{filed.id} is a report for {filed.return_id}, and not for {return_id}")
+  }
+
+  if exclusion.amount is some(amount) and amount != filed.amount {
+    amounts = "{show(filed.amount)} and not {show(amount)}"
+    fail exclusion.refusal(
+      "{filed.id} was filed for {amounts}, and a report is only excluded whole"
+    )
+  }
 }
 
 // A payment that's taken out of a report that counts would be lost with an excluded `also_in`.

@@ -25,7 +25,7 @@ data Options {
   returns: cli.File,  // CSV of declared income: return, line, amount
   reports: cli.File,  // CSV of reports: report, return, payer, category, amount, corrects
   duplicates: cli.File?,  // CSV of double reporting: report, also_in, amount, document, [payment]
-  excluded: cli.File?,  // CSV of reports that their filers have disproved: report, reason
+  excluded: cli.File?,  // CSV of disproved reports: report, reason, [amount], [return]
   json: Bool,  // print the findings or the worklist as JSON
   worklist: Bool,  // print just the returns worth opening, largest first, and a summary
   rounding: RoundingOption?,  // what rounding may have taken off one line, up to 0.99 (default 0)

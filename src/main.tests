@@ -877,3 +877,13 @@ test "an exclusion that's meant for one return doesn't clear another" with scena
       == refused("excluded.csv:3: A1 is a report for ann, and not for bo")
   })
 }
+
+test "a mainframe's line endings can't make every row vanish" with scenarios {
+  with_example(() => {
+    write_fees_and_cards(["ann,business,0"], [])
+    header = "report,return,payer,category,amount,corrects,note"
+    write_file("reports.csv", "{header}\u{85}A1,ann,Acme,fees,9000,,x\u{85}")
+    message = "a cell can't hold a line break, such as the U+0085 in this row"
+    expect run_command(arguments) == refused("reports.csv:1: {message}")
+  })
+}

@@ -237,3 +237,63 @@ test "a file is refused at the first row with a line break in any cell" (
     expect found.file == file and found.message.ends_with("look for a stray quote")
   }
 }
+
+// The other characters that end a line somewhere, and their names.
+const unseen_breaks: [(Str, Str)] = [
+  ("\u{b}", "U+000B"),
+  ("\u{c}", "U+000C"),
+  ("\u{1c}", "U+001C"),
+  ("\u{1d}", "U+001D"),
+  ("\u{1e}", "U+001E"),
+  ("\u{85}", "U+0085"),
+  ("\u{2028}", "U+2028"),
+  ("\u{2029}", "U+2029"),
+]
+
+fn break_refusal(file: InputFile, row: Int, name: Str) -> Refusal {
+  Refusal { file, row, message: "a cell can't hold a line break, such as the {name} in this row" }
+}
+
+// If `is_quoted`, every cell is between quotes.
+fn row_text(cells: [Text], is_quoted: Bool) -> Text {
+  cells.map(cell => if is_quoted { "\"{cell}\"" } else { cell }).join(",")
+}
+
+test "a line break that can't be seen is refused by name, anywhere in any cell" (
+  file: InputFile,
+  place: [u8; 3],
+  is_quoted: Bool,
+) {
+  (character, name) = unseen_breaks[each(0..unseen_breaks.size)]
+  var rows = good_rows(file, "note")
+  at = Int(place[0]) % rows.size
+  edit cell = rows[at][Int(place[1]) % rows[at].size]
+  cell.insert(Int(place[2]) % (cell.size + 1), character)
+
+  text = rows.map(row => row_text(row, is_quoted) + "\n").join("")
+  expect refusal_of(file, text) == break_refusal(file, at + 1, name)
+}
+
+test "a file is refused at the first row that ends in a line break that can't be seen" (
+  file: InputFile,
+  ends_oddly: [Bool; 4],
+  is_quoted: Bool,
+) {
+  (character, name) = unseen_breaks[each(0..unseen_breaks.size)]
+  var text = ""
+  for at, row in good_rows(file, "note") {
+    text.add(row_text(row.reversed(), is_quoted))  // This puts the ignored column last.
+    text.add(if ends_oddly[at] { character } else { "\r\n" })
+  }
+
+  expect refusal_of(file, text)
+    == ends_oddly.find(true).map(at => break_refusal(file, at + 1, name))
+}
+
+test "no other character is taken for a line break" {
+  for code in 0..0x2100 {
+    character = "{Char.of(u32(code)) else panic("it's below the surrogates")}"
+    if "\r\n\"".contains(character) or unseen_breaks.any(one => one.0 == character) { continue }
+    expect refusal_of(:permitted, "category,line\nfees,\"a{character}b\"") is none
+  }
+}

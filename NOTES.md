@@ -42,8 +42,10 @@ all, but the rest of the card report is, that still takes a correction of the ca
 - Columns may be in any order and case, and extra ones are ignored. One that's read may only appear
   once. Ids, categories, lines, payments and documents must match exactly, apart from spaces around
   them.
-- A line break (CR or LF) inside any cell is refused, even in a header or an ignored column. The
-  refusal gives the line on which that row begins, and suggests looking for a stray quote.
+- A line break in any cell is refused, even at its ends, in a header or in an ignored column. The
+  refusal gives the line on which that row begins. For CR or LF, it suggests looking for a stray quote.
+- U+000B, U+000C, U+001C to U+001E, U+0085, U+2028 and U+2029 are line breaks too, but don't end a
+  row. The refusal names the first on that line, even if the row isn't valid CSV either.
 - An amount with a sign, a separator, an exponent or a fraction of a cent is refused, and so is a
   batch whose effective reports add up to more than 2^63 - 1 cents.
 - Lines are gross income, so a negative amount is refused, on a return as in any other file.

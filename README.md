@@ -144,7 +144,8 @@ can decide the verdict. So `also_in` should be the report whose category best de
 for a fee paid by card, the fee report.
 
 Files that contradict each other are refused, with the file and row. NOTES.md has those rules.
-A line break inside a cell is refused too, since stray quotes could otherwise swallow rows. A file
+A line break inside a cell is refused too, since stray quotes could otherwise swallow rows. Rows end
+in LF or CR LF, and other line breaks, such as a mainframe's U+0085, are refused by name. A file
 that's cut short, but is still valid CSV, goes unnoticed.
 
 ## How sure it is

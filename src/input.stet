@@ -149,13 +149,13 @@ pub fn read_exclusions(text: Str) -> List<Exclusion> {
 
 // One file, at its current row. It keeps its own header, since `csv.named_reader` refuses a
 // repeated name even among the columns that are ignored.
-type Sheet { file: InputFile, reader: csv.Reader, header: List<Text> }
+type Sheet { file: InputFile, text: Str, reader: csv.Reader, header: List<Text> }
 
 fn Sheet.new(file: InputFile, text: Str, columns: [Str]) -> Sheet {
   var reader = csv.reader(text, ',')
-  _ = read_row(file, edit reader)
+  _ = read_row(file, text, edit reader)
   header = reader.row.map(name => unicode.trim(name).lower_ascii())
-  sheet = Sheet { file, reader, header }
+  sheet = Sheet { file, text, reader, header }
   for column in columns {
     if not sheet.has_column(column) {
       fail sheet.refusal("the header has no column called {column}")
@@ -176,7 +176,7 @@ fn Sheet.has_column(self, column: Str) -> Bool {
 }
 
 fn Sheet.next(edit self) -> Bool {
-  has_row = read_row(@file, edit @reader)
+  has_row = read_row(@file, @text, edit @reader)
   if has_row and @reader.row.size != @header.size {
     fail @refusal("a row has a different number of cells than the header")
   }
@@ -208,26 +208,46 @@ fn Sheet.refusal(self, message: Str) -> Refusal {
 
 const line_break_message = "a cell can't hold a line break, so look for a stray quote"
 
+// These end a line elsewhere, as U+0085 does on a mainframe. They don't end a row, so rows that end
+// in one would be read as one row.
+fn is_unseen_break(character: Char) -> Bool {
+  character is '\u{b}' | '\u{c}' | '\u{1c}'..='\u{1e}' | '\u{85}' | '\u{2028}' | '\u{2029}'
+}
+
+fn has_line_break(cell: Str) -> Bool {
+  cell.chars.any(character => character is '\n' | '\r' or is_unseen_break(character))
+}
+
 // Returns false at the end of the file. CSV allows line breaks between quotes, but then two stray
 // ones, such as ditto marks, would make one row of several.
-fn read_row(file: InputFile, edit reader: csv.Reader) -> Bool {
-  has_row = reader.next() catch e { fail malformed(file, reader.line, e) }
-  if has_row and reader.row.any(cell => cell.has('\n') or cell.has('\r')) {
-    fail Refusal { file, row: reader.line, message: line_break_message }
+fn read_row(file: InputFile, text: Str, edit reader: csv.Reader) -> Bool {
+  has_row = reader.next() catch e {
+    fail unreadable(file, text, reader.line, malformed_message(reader.line, e))
+  }
+
+  if has_row and reader.row.any(cell => has_line_break(cell)) {
+    fail unreadable(file, text, reader.line, line_break_message)
   }
 
   has_row
 }
 
+// A line break that can't be seen is named in place of `message`. It's looked for in the file's
+// text, since one beside a quote leaves the row with no cells to look in.
+fn unreadable(file: InputFile, text: Str, row: Int, message: Str) -> Refusal {
+  written = text.split('\n').get(row - 1) else panic("a row begins within its file")
+  unseen = written.chars.first_where(is_unseen_break) else return Refusal { file, row, message }
+  name = "U+{Int(unseen).hex(4).upper_ascii()}"
+  Refusal { file, row, message: "a cell can't hold a line break, such as the {name} in this row" }
+}
+
 // `row` is where the row begins. After a stray quote, the error may only be found far below it.
-fn malformed(file: InputFile, row: Int, error: csv.ParseError) -> Refusal {
-  message: Text = if error.line > row {
+fn malformed_message(row: Int, error: csv.ParseError) -> Text {
+  if error.line > row {
     line_break_message
   } else if error.kind is :unclosed_quote | :bare_cr {
     "{error.kind.message()}, and {line_break_message}"
   } else {
     "{error.kind.message()}"
   }
-
-  Refusal { file, row, message }
 }

@@ -275,7 +275,8 @@ test "a second file of reports doesn't silently replace the first" with scenario
 
 test "a name can't forge a heading or control the terminal" with scenarios {
   with_example(() => {
-    (separator, headings) = each(("\n", 0), ("\u{b}", 1))  // A line break is refused.
+    // A line break is refused, but ESC E moves a terminal to a new line too.
+    (separator, headings) = each(("\n", 0), ("\u{b}", 0), ("\u{1b}E", 1))
     name = "\"x{separator}Return cy: covered\u{1b}[2J\""
     write_file("returns.csv", "return,line,amount\n{name},{name},5")
     write_reports("{name},{name},{name},fees,9,")
@@ -841,11 +842,12 @@ test "a bad exclusion is refused with its file and row" with scenarios {
 
 test "a reason can't forge a heading or control the terminal" with scenarios {
   with_example(() => {
-    write_exclusions(["B3,x\u{b}Return cy: covered\u{1b}[2J"])
+    (separator, is_shown) = each(("\u{b}", false), ("\u{1b}E", true))
+    write_exclusions(["B3,x{separator}Return cy: covered\u{1b}[2J"])
     output = run_command(with_excluded).stdout
-    expect output.contains("Return cy")
+    expect output.contains("Return cy") == is_shown
       and not output.contains("\u{1b}")
-      and not output.contains("\u{b}")
+      and not output.contains(separator)
   })
 }
 

@@ -889,3 +889,52 @@ test "a mainframe's line endings can't make every row vanish" with scenarios {
     expect run_command(arguments) == refused("reports.csv:1: {message}")
   })
 }
+
+test "one document's payment can't be taken out of a report twice" with scenarios {
+  with_example(() => {
+    write_fees_and_cards(
+      ["ann,business,100", "ann,other,200"],
+      ["A,ann,Acme,fees,300,", "B,ann,PayCo,card,100,", "C,ann,Till,card,100,"],
+    )
+    write_file("duplicates.csv", "report,also_in,amount,document\nA,B,100,letter\nA,C,100,letter\n")
+    message = "this document's payment is already taken out of A."
+      + " Rows about different payments need different documents"
+    expect run_command(all_arguments) == refused("duplicates.csv:3: {message}")
+  })
+}
+
+test "a document can take its payment out of two reports, and a report can have two documents"
+    with scenarios {
+  with_example(() => {
+    write_fees_and_cards(
+      ["ann,other,300"],
+      [
+        "A,ann,Acme,fees,250,", "B,ann,PayCo,card,100,", "C,ann,Till,card,150,",
+        "D,ann,Mill,fees,50,",
+      ],
+    )
+    rows = "B,A,100,letter\nC,A,100,letter\nC,D,50,email\n"
+    write_file("duplicates.csv", "report,also_in,amount,document\n{rows}")
+    expect run_command(all_arguments) == CommandResult {
+      stdout: """
+        Return ann: covered (effective 300.00, placed 300.00, uncovered 0.00)
+          Removed from  Amount  Also in  Document
+          B             100.00  A        letter
+          C             100.00  A        letter
+          C              50.00  D        email
+
+          Report  Payer  Category  Effective  Placed on  Amount
+          A       Acme   fees         250.00  other      250.00
+          B       PayCo  card           0.00
+          C       Till   card           0.00
+          D       Mill   fees          50.00  other       50.00
+
+          Line   Declared  Absorbed  Unused
+          other    300.00    300.00    0.00
+
+        1 return, 0 flagged (effective 300.00, placed 300.00, uncovered 0.00)
+
+        """,
+    }
+  })
+}

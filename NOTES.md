@@ -36,6 +36,7 @@ all, but the rest of the card report is, that still takes a correction of the ca
 12. Each exclusion is shown once, with its reason, in the findings of its report's return.
 13. An exclusion never changes the figures of another return.
 14. No report is excluded by a row that gives another amount or another return for it.
+15. A document's payment is never taken out of one report twice, where payments aren't named.
 
 ## Other rules
 - The first problem in the input stops the whole run, and no findings are printed.

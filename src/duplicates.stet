@@ -42,6 +42,17 @@ pub spec fn named_payments_count_once(standing: Reports, duplicates: [Duplicate]
   }
 }
 
+// Rule 15. Where payments aren't named, each document is one payment.
+pub spec fn documents_are_taken_out_once(duplicates: [Duplicate]) -> Bool {
+  every at, one in duplicates {
+    every other_at, other in duplicates {
+      if one.payment is none and other.payment is none and one.document == other.document {
+        one.report != other.report or at == other_at
+      }
+    }
+  }
+}
+
 pub spec fn name_same_payment(standing: Reports, one: Duplicate, other: Duplicate) -> Bool {
   one.payment is not none
     and one.payment == other.payment
@@ -76,6 +87,7 @@ pub fn effective_amounts(standing: Reports, duplicates: [Duplicate]) -> Map<Text
   }
 
   claim if succeeds { named_payments_count_once(standing, duplicates) }
+  claim if succeeds { documents_are_taken_out_once(duplicates) }
 
   check_pairs(standing, duplicates)
 

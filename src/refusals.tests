@@ -178,6 +178,7 @@ fn contradicts(files: Files, row: Row, earlier: [Row]) -> Bool {
   }
 
   earlier.any(other => other[..2].sorted() == row[..2].sorted())
+    or earlier.any(other => other[0] == row[0] and other[3] == row[3])
     or are_linked(earlier.filter(other => other[3] == row[3]), row[0], row[1])
 }
 

@@ -79,8 +79,9 @@ all, but the rest of the card report is, that still takes a correction of the ca
 - If it has no such column, each document is one payment, and a pair of reports has one row:
   - For a payment in three reports, write two rows with the same `also_in` and the same document. If
     it has two letters, name both in each row.
-  - A row is refused if earlier rows with the same document already link its two reports, directly
-    or through others, whichever way they point. If it's about another payment, say which in its
+  - A row is refused if an earlier one has the same `report` and document, whatever their amounts. So
+    is one whose two reports are already linked by earlier rows with its document, directly or
+    through others, whichever way they point. If it's about another payment, say which in its
     document, as in "letter, invoice 17".
 - Returns are shown in the order of their file. Where several placements are equally good, the one
   that's shown depends on the order of the rows, but the shortfalls don't.

@@ -162,7 +162,7 @@ stated in src/rules.stet, src/worklist_rules.stet and src/exclusion_rules.stet.
 - Each named payment stays in exactly one report, and is taken once out of each other report that
   its rows name.
 - With no `payment` column, a payment whose rows all cite one document is taken out fewer times than
-  it was reported.
+  it was reported, and never twice out of one report.
 - An excluded report is on no line, in no total, and in no group of the findings or the worklist.
   Money that's taken out of a report that counts never stays in one that's excluded.
 - No report is excluded by a row that gives another amount or another return for it.
@@ -176,16 +176,14 @@ stated in src/rules.stet, src/worklist_rules.stet and src/exclusion_rules.stet.
 
 **Where the proof stops:** a file with no `payment` column doesn't say which payment a row is about,
 so the program goes by the row's document. It then isn't proved that every payment still counts once,
-and these three cases go wrong with no warning. All are refused if the payments are named.
+and these two cases go wrong with no warning. Both are refused if the payments are named.
 - **One payment under several documents.** Take three reports of 200, and the rows A,B,100 and
   B,C,100 and C,A,100. With one document they're refused. If one row cites another, they're accepted
-  and leave 300. If it was really one payment, 400 was paid.
+  and leave 300. If it was really one payment, 400 was paid. Likewise, A,B,100 and A,C,100 under two
+  documents take 200 out of A and leave the payment in both B and C, which can flag an honest filer.
 - **Several payments under one document.** Take three reports of 100, and the rows A,C,100 and
   B,C,100. With two documents they're refused. With one, they're accepted and leave 100. If they were
   really two payments, at least 200 was paid.
-- **One payment with two different `also_in`s.** The rows A,B,100 and A,C,100 are accepted, even with
-  one document. They take 200 out of A, and leave the payment in both B and C. The total is right,
-  but if the categories differ, an honest filer can be flagged.
 
 Nor can the program tell whether a row names the right report or payment. A mistyped `corrects` is
 refused if it names a report of both another payer and another return, but a mistyped id within one

@@ -134,10 +134,12 @@ pub spec fn are_valid_pairs(standing: Reports, duplicates: [Duplicate]) -> Bool 
 }
 
 // Unless payments are named, a pair has one row, or an overlap that both payers documented would be
-// removed twice.
+// removed twice. A report then has one row for each document, too.
 pub spec fn contradicts(standing: Reports, duplicate: Duplicate, earlier: Duplicate) -> Bool {
   if duplicate.payment is none {
-    earlier.payment is none and is_between(earlier, duplicate.report, duplicate.also_in)
+    earlier.payment is none
+      and (is_between(earlier, duplicate.report, duplicate.also_in)
+        or (earlier.report == duplicate.report and earlier.document == duplicate.document))
   } else {
     name_same_payment(standing, duplicate, earlier)
       and (earlier.also_in != duplicate.also_in or earlier.report == duplicate.report)
@@ -156,6 +158,7 @@ fn check_pairs(standing: Reports, duplicates: [Duplicate]) {
   var pairs = Set<(Text, Text)>()
   var stays_in = Map<(Text, Text), Text>()  // By return and payment.
   var taken_out = Set<(Text, Text)>()       // Each is a report and a payment.
+  var cited = Set<(Text, Text)>()           // Each is a report and a document.
   for at, duplicate in duplicates {
     invariant every earlier in duplicates[..at] {
       if earlier.payment is some(payment) {
@@ -164,6 +167,7 @@ fn check_pairs(standing: Reports, duplicates: [Duplicate]) {
           and taken_out.has((earlier.report, payment))
       } else {
         pairs.has((earlier.report, earlier.also_in))
+          and cited.has((earlier.report, earlier.document))
       }
     }
 
@@ -181,6 +185,12 @@ fn check_pairs(standing: Reports, duplicates: [Duplicate]) {
 
     invariant every key in taken_out {
       any earlier in duplicates[..at] { earlier.report == key.0 and earlier.payment == key.1 }
+    }
+
+    invariant every key in cited {
+      any earlier in duplicates[..at] {
+        earlier.payment is none and earlier.report == key.0 and earlier.document == key.1
+      }
     }
 
     one = named_report(standing, duplicate, duplicate.report)
@@ -210,6 +220,12 @@ fn check_pairs(standing: Reports, duplicates: [Duplicate]) {
       }
 
       pairs.add((one.id, other.id))
+      if not cited.add((one.id, duplicate.document)) {
+        fail duplicate.refusal(
+          "this document's payment is already taken out of {one.id}."
+            + " Rows about different payments need different documents"
+        )
+      }
     }
   }
 }

@@ -8,9 +8,11 @@ const reports = """
   D,bo,Acme,fees,100,
   """
 
-// Each row is a report, the one that it's also in, and an amount.
+// Each row is a report, the one that it's also in, and an amount. Its document is a letter from the
+// payer of the second.
 fn amounts_after(rows: [Str]) -> List<Amount> {
-  text = "report,also_in,amount,document\n" + rows.map(row => "{row},letter\n").join("")
+  text = "report,also_in,amount,document\n"
+    + rows.map(row => "{row},letter {row.split(',').list()[1]}\n").join("")
   effective_amounts(input.read_reports(reports), input.read_duplicates(text)).values()
 }
 
@@ -50,14 +52,27 @@ fn amounts_of_200_after(rows: [Str]) -> List<Amount> {
 test "a payment can't be removed as often as it was reported, even if the reports hold more" {
   (rows, pair) = each(
     ("A,B,letter B,C,letter C,A,letter", "C and A"),
-    ("B,A,letter C,A,letter C,B,letter", "C and B"),
-    ("C,A,letter D,B,letter C,B,letter D,A,letter", "D and A"),
+    ("C,A,letter D,B,letter B,C,letter A,D,letter", "A and D"),
   )
   row = rows.words().count() + 1
   expect amounts_of_200_after(rows.words().list()) fails Refusal {
     file: :duplicates,
     row,
     message: "other rows with this document already link {pair}, so a payment could be lost",
+  }
+}
+
+test "a report can't lose one document's payment twice, whether or not the rows make a circle" {
+  rows = each(
+    "C,A,letter B,D,letter C,D,letter",
+    "B,A,letter C,A,letter C,B,letter",
+    "C,A,letter D,B,letter C,B,letter D,A,letter",
+  )
+  expect amounts_of_200_after(rows.words().list()) fails Refusal {
+    file: :duplicates,
+    row: 4,
+    message: "this document's payment is already taken out of C."
+      + " Rows about different payments need different documents",
   }
 }
 

@@ -938,3 +938,23 @@ test "a document can take its payment out of two reports, and a report can have 
     }
   })
 }
+
+test "a capital letter can't split a return in two" with scenarios {
+  with_example(() => {
+    write_fees_and_cards(["ann,business,5000", "Ann,other,4000"], ["A1,ann,Acme,fees,9000,"])
+    message = "the return Ann differs only in case from the earlier ann"
+    expect run_command(arguments) == refused("returns.csv:3: {message}")
+  })
+}
+
+test "a capital letter can't split a category or a line of the table in two" with scenarios {
+  with_example(() => {
+    (row, message) = each(
+      ("Fees,other", "the category Fees differs only in case from the earlier fees"),
+      ("card,Business", "the line Business differs only in case from the earlier business"),
+    )
+    write_fees_and_cards(["ann,business,5000", "ann,other,4000"], ["A1,ann,Acme,fees,9000,"])
+    write_file("permitted.csv", "category,line\nfees,business\n{row}\n")
+    expect run_command(arguments) == refused("permitted.csv:3: {message}")
+  })
+}

@@ -297,3 +297,50 @@ test "no other character is taken for a line break" {
     expect refusal_of(:permitted, "category,line\nfees,\"a{character}b\"") is none
   }
 }
+
+// Spellings with the same number differ only in the case of the letters A to Z.
+table Spelling | text: Str   | number: Int {
+  lower        | "az"        | 1
+  capital      | "Az"        | 1
+  upper        | "AZ"        | 1
+  longer       | "azz"       | 2
+  accent       | "\u{e9}z"   | 3
+  accent_z     | "\u{e9}Z"   | 3
+  accent_upper | "\u{c9}z"   | 4
+  combining    | "e\u{301}z" | 5
+  bracket      | "[@"        | 6
+  brace        | "\{`"       | 7
+}
+
+// The row on which a name is first spelled in a second way.
+fn first_respelled(names: [Spelling]) -> Int? {
+  for at, name in names {
+    if names[..at].any(earlier => earlier != name and earlier.number == name.number) {
+      return at + 2
+    }
+  }
+
+  none
+}
+
+type SpelledRows = List<(Spelling, Spelling)> where it.size <= 6
+
+test "a return, a category or a table's line is refused at its second spelling, and only then" (
+  rows: SpelledRows,
+) {
+  var permitted = "category,line\n", returns = "return,line,amount\n"
+  for at, (name, line) in rows {
+    permitted.add("{name.text},{line.text}\n")
+    returns.add("{name.text},line{at},5\n")
+  }
+
+  by_name = first_respelled(rows.map(row => row.0))
+  by_line = first_respelled(rows.map(row => row.1))
+  expect refusal_of(:returns, returns)?.row == by_name
+  expect refusal_of(:permitted, permitted)?.row == [by_name, by_line].filter_map(row => row).min()
+}
+
+test "declared lines and reports that differ only in case are different" {
+  expect read_returns("return,line,amount\nann,other,1\nann,Other,2")["ann"].size == 2
+  expect read_reports(report_header + "a,ann,Acme,fees,5,\nA,Ann,ACME,Fees,5,").size == 2
+}

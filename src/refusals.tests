@@ -53,9 +53,9 @@ const largest = "92233720368547758.07"
 // What an edit may put in a column.
 fn choices(column: Str) -> List<Text> {
   match column {
-    "category" => ["fees", "card", "rent", ""]
-    "line" => ["business", "other", "gifts", ""]
-    "return" => ["ann", "bo", "cy", ""]
+    "category" => ["fees", "card", "rent", "Fees", ""]
+    "line" => ["business", "other", "gifts", "Business", ""]
+    "return" => ["ann", "bo", "cy", "Ann", ""]
     "payer" => ["Acme", "Mill", ""]
     "amount" => ["1", "0", "2", "3", largest, "-1", "0.001", ""]
     "document" => ["letter", "invoice", ""]
@@ -101,10 +101,20 @@ fn faults_in(files: Files, file: InputFile, is_faulty: fn(Row, [Row]) -> Bool) -
   faults
 }
 
+fn is_respelled(row: Row, earlier: [Row], column: Size) -> Bool {
+  name = row[column]
+  earlier.any(other => other[column] != name and other[column].upper_ascii() == name.upper_ascii())
+}
+
 fn unreadable_rows(files: Files) -> List<Fault> {
-  faults_in(files, :permitted, (row, _) => row.has(""))
+  faults_in(files, :permitted, (row, earlier) => {
+    row.has("") or is_respelled(row, earlier, 0) or is_respelled(row, earlier, 1)
+  })
     + faults_in(files, :returns, (row, earlier) => {
-      row.has("") or cents(row[2]) is none or earlier.any(other => other[..2] == row[..2])
+      row.has("")
+        or cents(row[2]) is none
+        or earlier.any(other => other[..2] == row[..2])
+        or is_respelled(row, earlier, 0)
     })
     + faults_in(files, :reports, (row, earlier) => {
       row[..5].has("") or cents(row[4]) is none or earlier.any(other => other[0] == row[0])

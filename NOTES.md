@@ -43,6 +43,8 @@ all, but the rest of the card report is, that still takes a correction of the ca
 - Columns may be in any order and case, and extra ones are ignored. One that's read may only appear
   once. Ids, categories, lines, payments and documents must match exactly, apart from spaces around
   them.
+- Two returns whose ids differ only in the case of the letters A to Z are refused, at the first row
+  with the second spelling. So are two such categories of the table, and two such lines of it.
 - A line break in any cell is refused, even at its ends, in a header or in an ignored column. The
   refusal gives the line on which that row begins. For CR or LF, it suggests looking for a stray quote.
 - U+000B, U+000C, U+001C to U+001E, U+0085, U+2028 and U+2029 are line breaks too, but don't end a

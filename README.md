@@ -139,6 +139,10 @@ Two slips give no warning, and can take a payment out twice or lose one:
   documents, as if it named no payments.
 - Names have to match exactly, so "Invoice 1" and "invoice 1" are two payments.
 
+Two returns are refused if their ids differ only in the case of the letters A to Z, and so are two
+categories or two lines of the table. Other look-alikes, such as an accent that's encoded in two
+ways, are different names. They give no warning, and can flag an honest filer.
+
 A payment that's reported under two categories gets the lines of the report that keeps it, and that
 can decide the verdict. So `also_in` should be the report whose category best describes the payment:
 for a fee paid by card, the fee report.

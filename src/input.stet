@@ -64,13 +64,21 @@ pub fn Exclusion.refusal(self, message: Str) -> Refusal {
 
 pub fn read_table(text: Str) -> Table {
   var office = Table(), sheet = Sheet(:permitted, text, ["category", "line"])
-  while sheet.next() { office.permit(sheet.name("category"), sheet.name("line")) }
+  var categories: Spellings = Map(), lines: Spellings = Map()
+  while sheet.next() {
+    sheet.check_spelling("category", edit categories)
+    sheet.check_spelling("line", edit lines)
+    office.permit(sheet.name("category"), sheet.name("line"))
+  }
+
   office
 }
 
 pub fn read_returns(text: Str) -> Returns {
   var returns: Returns = Map(), sheet = Sheet(:returns, text, ["return", "line", "amount"])
+  var ids: Spellings = Map()
   while sheet.next() {
+    sheet.check_spelling("return", edit ids)
     id = sheet.name("return")
     line = sheet.name("line")
     edit declared = returns.get_or_insert(id, Map())
@@ -195,6 +203,18 @@ fn Sheet.name(self, column: Str) -> Str {
   name = @cell(column)
   if name.is_empty() { fail @refusal("the {column} is blank") }
   name
+}
+
+// How each name in a column was first written, by its lower case.
+type Spellings = Map<Text, Text>
+
+// Names match exactly, so a stray capital would make two of one.
+fn Sheet.check_spelling(self, column: Str, edit spellings: Spellings) {
+  name = @name(column)
+  first = spellings.get_or_insert(name.lower_ascii(), name)
+  if first != name {
+    fail @refusal("the {column} {name} differs only in case from the earlier {first}")
+  }
 }
 
 fn Sheet.amount(self) -> Amount {

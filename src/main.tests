@@ -913,7 +913,7 @@ test "a document can take its payment out of two reports, and a report can have 
         "D,ann,Mill,fees,50,",
       ],
     )
-    rows = "B,A,100,letter\nC,A,100,letter\nC,D,50,email\n"
+    rows = "B,A,100,letter\nC,A,100,letter\nC,D,50,email\n,,,\n"
     write_file("duplicates.csv", "report,also_in,amount,document\n{rows}")
     expect run_command(all_arguments) == CommandResult {
       stdout: """
@@ -956,5 +956,42 @@ test "a capital letter can't split a category or a line of the table in two" wit
     write_fees_and_cards(["ann,business,5000", "ann,other,4000"], ["A1,ann,Acme,fees,9000,"])
     write_file("permitted.csv", "category,line\nfees,business\n{row}\n")
     expect run_command(arguments) == refused("permitted.csv:3: {message}")
+  })
+}
+
+test "a spreadsheet's empty rows don't stop the batch" with scenarios {
+  with_example(() => {
+    write_fees_and_cards(
+      ["ann,other,500", ",,"],
+      ["A,ann,Acme,fees,500,", ` , ,"",,,`, "C,ann,PayCo,card,10000,", "D,ann,Till,card,40,", ",,"],
+    )
+    write_file("permitted.csv", "category,line\nfees,business\nfees,other\ncard,business\n,\n")
+    rows = "ann,C,10000.00,namesake\n,,,\n,D,,never paid\n"
+    write_file("excluded.csv", "Return,report,Amount,reason\n{rows}")
+    expect run_command(with_excluded) == CommandResult {
+      stdout: """
+        Return ann: covered (effective 500.00, placed 500.00, uncovered 0.00)
+          Excluded     Amount  Reason
+          C         10,000.00  namesake
+          D             40.00  never paid
+
+          Report  Payer  Category  Effective  Placed on  Amount
+          A       Acme   fees         500.00  other      500.00
+
+          Line   Declared  Absorbed  Unused
+          other    500.00    500.00    0.00
+
+        1 return, 0 flagged (effective 500.00, placed 500.00, uncovered 0.00)
+
+        """,
+    }
+  })
+}
+
+test "an empty row still counts in the row numbers" with scenarios {
+  with_example(() => {
+    write_fees_and_cards(["ann,business,5000", ",,", "Ann,other,4000"], ["A1,ann,Acme,fees,9000,"])
+    message = "the return Ann differs only in case from the earlier ann"
+    expect run_command(arguments) == refused("returns.csv:4: {message}")
   })
 }

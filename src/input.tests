@@ -344,3 +344,62 @@ test "declared lines and reports that differ only in case are different" {
   expect read_returns("return,line,amount\nann,other,1\nann,Other,2")["ann"].size == 2
   expect read_reports(report_header + "a,ann,Acme,fees,5,\nA,Ann,ACME,Fees,5,").size == 2
 }
+
+table Blank | cell: Str {
+  empty     | ""
+  spaces    | " \t"
+  quoted    | `""`
+  no_break  | "\"\u{a0} \""
+}
+
+type BlankRow = List<Blank> where it.size <= 9
+
+fn blank_cells(row: [Blank]) -> List<Text> { row.map(blank => Text(blank.cell)) }
+
+// All that's read from the file, with its row numbers.
+fn contents_of(file: InputFile, rows: [List<Text>]) -> Text {
+  text = rows.map(row => row.join(",")).join("\n")
+  match file {
+    :permitted => "{read_table(text).lines_for("fees")}"
+    :returns => "{read_returns(text)}"
+    :reports => "{read_reports(text).map((id, report) => (id, report.row))}"
+    :duplicates => "{read_duplicates(text).map(row => (row.report, row.row))}"
+    :excluded => "{read_exclusions(text).map(row => (row.report, row.row))}"
+  }
+}
+
+test "blank rows of any width are read as empty lines are, anywhere below the header" (
+  file: InputFile,
+  blanks: List<(u8, BlankRow)>,
+) {
+  var with_blanks = good_rows(file, "note"), with_empty_lines = good_rows(file, "note")
+  for (position, row) in blanks {
+    at = 1 + Int(position) % with_blanks.size
+    with_blanks.insert(at, blank_cells(row))
+    with_empty_lines.insert(at, [])
+  }
+
+  expect contents_of(file, with_blanks) == contents_of(file, with_empty_lines)
+}
+
+test "a row with one thing in any cell, even an ignored one, isn't skipped" (
+  file: InputFile,
+  blanks: BlankRow,
+  position: u8,
+) {
+  things: List<Text> = ["x", "0", `""""`, "\u{200b}", "\"\n\"", "\"\r\""]
+  for thing in things + unseen_breaks.map(one => Text(one.0)) {
+    var row = blank_cells(blanks), rows = good_rows(file, "note")
+    row.insert(Int(position) % (row.size + 1), thing)
+    rows.insert(2, row)
+    expect contents_of(file, rows) fails Refusal { row: 3, .. }
+  }
+}
+
+test "a blank row isn't skipped in place of the header" {
+  expect read_returns(",,\nreturn,line,amount\n") fails Refusal {
+    file: :returns,
+    row: 1,
+    message: "the header has no column called return",
+  }
+}

@@ -266,17 +266,35 @@ fn audit_of(files: Files) -> Audit {
   })
 }
 
+fn is_filled(row: Row) -> Bool { row.any(cell => cell != "") }
+
 fn check_edits(valid: Files, changes: [Edit]) {
   var files = copy valid
   for change in changes { apply(edit files, change) }
 
+  // Blank rows are skipped, but count in the number of the row that's refused.
+  filled = files.map(rows => rows.filter(is_filled))
   outcome = audit_of(files) catch refusal {
-    expect faults(files).has((refusal.file, refusal.row))
+    rows = files[Int(refusal.file)]
+    at = refusal.row - 2
+    expect is_filled(rows[at])
+    expect faults(filled).has((refusal.file, rows[..at].count(is_filled) + 2))
     return
   }
 
-  expect faults(files).is_empty()
-  expect outcome.totals.effective.units == total_cents(files, files[2])
+  expect faults(filled).is_empty()
+  expect outcome.totals.effective.units == total_cents(filled, filled[2])
+}
+
+test "a row whose every cell is edited to be blank is skipped" {
+  valid = valid_files(each(false, true), each(Exclusions.all))
+  for file in InputFile.all {
+    for row in 0..valid[Int(file)].size {
+      var files = copy valid
+      for edit cell in files[Int(file)][row] { cell = "" }
+      check_edits(files, [])
+    }
+  }
 }
 
 type Edits = List<Edit> where it.size <= 4

@@ -25,7 +25,7 @@ all, but the rest of the card report is, that still takes a correction of the ca
    report that its rows name. A payment only stops counting if the report that keeps it and
    those that it's taken out of are all excluded. README.md gives the limit of a file that names no
    payments.
-7. No row of a file is ever read as part of another row.
+7. No row of a file is ever read as part of another row, and no row that says anything is skipped.
 8. Nobody is on the worklist for a cent that rounding and some permitted placement would explain.
    Nobody whose unexplained amount is above 0 and reaches the minimum is left off it.
 9. A listed return's groups really exceed their lines and allowances by the amounts shown, which add
@@ -49,6 +49,9 @@ all, but the rest of the card report is, that still takes a correction of the ca
   refusal gives the line on which that row begins. For CR or LF, it suggests looking for a stray quote.
 - U+000B, U+000C, U+001C to U+001E, U+0085, U+2028 and U+2029 are line breaks too, but don't end a
   row. The refusal names the first on that line, even if the row isn't valid CSV either.
+- A row below the header is skipped if its cells are all blank, however many it has, unless one holds
+  a line break. It still counts in the row numbers. A cell is blank if it has only white space, and a
+  row with anything in an ignored column isn't blank.
 - An amount with a sign, a separator, an exponent or a fraction of a cent is refused, and so is a
   batch whose effective reports add up to more than 2^63 - 1 cents.
 - Lines are gross income, so a negative amount is refused, on a return as in any other file.

@@ -121,7 +121,8 @@ A million reports take 2 to 8 seconds, and about as much memory as the findings.
 return's shortfall can be passed along a chain of thousands of lines: 20,000 take 12 seconds.
 
 ## The files
-Each is CSV in UTF-8, with a header. Amounts are written as 1200 or 1200.50.
+Each is CSV in UTF-8, with a header. Amounts are written as 1200 or 1200.50. A row below the header
+whose cells are all blank is skipped.
 
 | Option | Columns | A row says |
 |-|-|-|

@@ -183,13 +183,18 @@ fn Sheet.has_column(self, column: Str) -> Bool {
   count == 1
 }
 
+// Skips blank rows, which a spreadsheet leaves. `read_row` has refused any with a line break.
 fn Sheet.next(edit self) -> Bool {
-  has_row = read_row(@file, @text, edit @reader)
-  if has_row and @reader.row.size != @header.size {
-    fail @refusal("a row has a different number of cells than the header")
+  while read_row(@file, @text, edit @reader) {
+    if @reader.row.all(cell => unicode.trim(cell).is_empty()) { continue }
+    if @reader.row.size != @header.size {
+      fail @refusal("a row has a different number of cells than the header")
+    }
+
+    return true
   }
 
-  has_row
+  false
 }
 
 fn Sheet.cell(self, column: Str) -> Str {

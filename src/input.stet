@@ -78,10 +78,10 @@ pub fn read_returns(text: Str) -> Returns {
   var returns: Returns = Map(), sheet = Sheet(:returns, text, ["return", "line", "amount"])
   var ids: Spellings = Map()
   while sheet.next() {
-    sheet.check_spelling("return", edit ids)
     id = sheet.name("return")
     line = sheet.name("line")
     edit declared = returns.get_or_insert(id, Map())
+    if declared.is_empty() { sheet.check_spelling("return", edit ids) }
     if declared.has(line) {
       fail sheet.refusal("return {id} already has the line {line}")
     }
@@ -240,6 +240,8 @@ fn is_unseen_break(character: Char) -> Bool {
 }
 
 fn has_line_break(cell: Str) -> Bool {
+  // Most cells are plain ASCII, and counting bytes is much quicker than decoding characters.
+  if cell.bytes.count(byte => byte < ' ' or byte > '~') == 0 { return false }
   cell.chars.any(character => character is '\n' | '\r' or is_unseen_break(character))
 }
 

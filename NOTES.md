@@ -1,12 +1,7 @@
 # Notes
 
-## Open question
-**What should become of a payment that stays in an excluded report?** Say that 2,000 is taken out of
-a card report because it's also in a fee report, and the fee report is then excluded. The 2,000 would
-count nowhere, though nobody excluded the card report, and that breaks rule 6. Putting it back would
-be a guess too, and could flag the filer for a namesake's money. So for now the batch is refused, and
-the office restates or removes that row of double reporting. If the payment isn't the filer's at
-all, but the rest of the card report is, that still takes a correction of the card report.
+## Open questions
+None.
 
 ## Rules that must always hold
 1. Every cent is accounted for: what's placed of a report and what's uncovered add up to its

@@ -66,11 +66,14 @@ return's findings show it with the amount that was filed, just before the table 
 ```
 
 A report is only excluded whole. If the file has an `amount` or a `return` column, a row is refused
-unless those are what the payer filed. A blank cell there isn't checked.
-
-If the excluded report is the `also_in` of double reporting, that payment would be lost from the
-other report too. So that row of the duplicates file is refused, unless the other report is excluded
-as well or the amount is 0. Restate the row against a report that counts, or remove it.
+unless those are what the payer filed. A blank cell there isn't checked. There are two more limits:
+- **A payment can't stay in an excluded report.** If that's the `also_in` of double reporting, the
+  payment would be lost from the other report too, and only the office knows whose money it is. So
+  that row of the duplicates file is refused, unless the other report is excluded as well or the
+  amount is 0. If the payment is the filer's, restate the row against a report that counts, or remove
+  it. If it isn't, removing the row isn't enough, and the other report needs a correction.
+- **Excluding a correction never brings back its original,** so neither counts. If only the correction
+  is wrong, remove it from the reports instead.
 
 ## The worklist
 Most people file in whole dollars, while payers report cents, so the findings flag many honest

@@ -1,4 +1,7 @@
 # Reviews
+Each review describes the program as it was then. Since these, gaps 3 and 9 have been closed, and so
+have gap 5 (but for the names of payments) and gap 10 (but for other columns, such as `year`). The
+owner has settled gaps 1 and 7, and the accents of gap 12, as limits that README.md gives.
 
 ## 2027-01-09: the whole program, after `--excluded`
 **No bug found.** The gaps below are for the owner to decide.

@@ -159,11 +159,22 @@ def exclusions(name, count, filers):
             (f"B{n}", n % filers, "PayCo", "card", 9, ""),
         ]
     check(name, filers, filers,
+          headers={**HEADERS, "excluded": HEADERS["excluded"] + ",amount,return"},
           permitted=[("fees", "business"), ("card", "business")],
           returns=[(n, "business", dollars(200 * count // filers - 1)) for n in range(filers)],
           reports=reports,
           duplicates=[(f"B{n}", f"A{n}", 2, "letter") for n in range(count)],
-          excluded=[(f"B{n}", "paid to a namesake") for n in reversed(range(count))])
+          excluded=[(f"B{n}", "paid to a namesake", 9, n % filers) for n in reversed(range(count))])
+
+
+def many_documents(count):
+    """A card report repeats every fee, each under its own letter, and blank rows follow."""
+    check("many documents", 1, 1,
+          permitted=[("fees", "business"), ("card", "business")],
+          returns=[("ann", "business", dollars(200 * count - 1))],
+          reports=[("C", "ann", "PayCo", "card", 2 * count, "")]
+          + [(n, "ann", "Acme", "fees", 2, "") for n in range(count)],
+          duplicates=[("C", n, 2, f"letter {n}") for n in range(count)] + [[""] * 4] * count)
 
 
 many_returns(30_000 * SCALE)
@@ -175,3 +186,4 @@ rounded_returns(50_000 * SCALE)
 one_rounded_return(100_000 * SCALE)
 exclusions("exclusions on many returns", 50_000 * SCALE, filers=25_000 * SCALE)
 exclusions("exclusions on one return", 50_000 * SCALE, filers=1)
+many_documents(100_000 * SCALE)

@@ -224,7 +224,9 @@ proved that whenever the checks pass:
 - That the program finishes without a panic, which includes the search passing its check.
 - That a group has no report needlessly, and that unrelated shortfalls are shown apart.
 - Reading the CSV files and their amounts. That includes refusing a blank reason, document or
-  payment, refusing a repeated report or declared line, and never reading a row as part of another.
+  payment, a repeated report or declared line, and names that differ only in case. It also includes
+  reading an exclusion's amount and return, never reading a row as part of another, and skipping just
+  the rows that are blank.
 - The file, row and words of a refusal.
 - A finding's lists of replaced reports and of removals.
 - In the worklist, the order of a return's groups, its table of reports (including that none of them
@@ -236,7 +238,7 @@ proved that whenever the checks pass:
 The tests run drawn audits through the command, compare its JSON with a brute-force model, and
 compare every word and figure of its text with that JSON. A second model says which of a batch's
 random edits are refused, and at which row, with and without named payments. Other tests draw
-payments that have to count once, and stray quotes and line breaks that have to be refused. A third
-model works out the worklist of drawn seasons, which the command's JSON and text have to match. All
-three models have exclusions. A script runs large batches through the built program, with and without
-`--worklist`.
+payments that have to count once, blank rows that have to be skipped, and stray quotes, line breaks
+and second spellings that have to be refused. A third model works out the worklist of drawn seasons,
+which the command's JSON and text have to match. All three models have exclusions. A script runs
+large batches through the built program, with and without `--worklist`.

@@ -66,7 +66,8 @@ return's findings show it with the amount that was filed, just before the table 
 ```
 
 A report is only excluded whole. If the file has an `amount` or a `return` column, a row is refused
-unless those are what the payer filed. A blank cell there isn't checked. There are two more limits:
+unless those are what the payer filed. A blank cell there isn't checked, and nor is a column with
+another name, such as `amounts`. There are two more limits:
 - **A payment can't stay in an excluded report.** If that's the `also_in` of double reporting, the
   payment would be lost from the other report too, and only the office knows whose money it is. So
   that row of the duplicates file is refused, unless the other report is excluded as well or the

@@ -1,8 +1,5 @@
 # Notes
 
-## Open questions
-None.
-
 ## Rules that must always hold
 1. Every cent is accounted for: what's placed of a report and what's uncovered add up to its
    effective amount.
@@ -11,27 +8,26 @@ None.
    and never changes what's placed or uncovered.
 3. Nobody is flagged for a shortfall that some permitted placement would remove, or for a cent more
    than the best placement leaves.
-4. A group that's shown as evidence really does exceed all the lines available to it, by the amount
-   shown. It lists just those lines, and shares no report or line with another group.
+4. A group that's shown as evidence really does exceed all the lines available to it by the amount
+   shown, and on the worklist that's after their allowances. It lists just those lines, and shares no
+   report or line with another group. A return's groups add up to what's uncovered, or on the
+   worklist to what's unexplained.
 5. A corrected report completely replaces its original. No single correction replaces a report of
    both another return and another payer.
-6. Only documented double reporting is removed, and the payment still counts once. Each named
-   payment stays in exactly one report, which has room for it, and is taken once out of each other
-   report that its rows name. A payment only stops counting if the report that keeps it and
-   those that it's taken out of are all excluded. README.md gives the limit of a file that names no
-   payments.
+6. Only documented double reporting is removed, and the payment still counts once. No payment is
+   taken out of one report twice, whether it's known by its name or by its document. A named payment
+   stays in exactly one report, which has room for it, and is taken out of each other report that its
+   rows name. A payment only stops counting if the report that keeps it and those that it's taken out
+   of are all excluded. README.md gives the limits of a file that names no payments.
 7. No row of a file is ever read as part of another row, and no row that says anything is skipped.
 8. Nobody is on the worklist for a cent that rounding and some permitted placement would explain.
    Nobody whose unexplained amount is above 0 and reaches the minimum is left off it.
-9. A listed return's groups really exceed their lines and allowances by the amounts shown, which add
-   up to its unexplained amount.
-10. The worklist's summary counts each return once, and its uncovered total equals that of the
-    findings, to the cent.
-11. An excluded report puts nothing on any line, and is never evidence against a filer.
-12. Each exclusion is shown once, with its reason, in the findings of its report's return.
-13. An exclusion never changes the figures of another return.
-14. No report is excluded by a row that gives another amount or another return for it.
-15. A document's payment is never taken out of one report twice, where payments aren't named.
+9. The worklist's summary counts each return once, and its uncovered total equals that of the
+   findings, to the cent.
+10. An excluded report puts nothing on any line, and is never evidence against a filer.
+11. Each exclusion is shown once, with its reason, in the findings of its report's return.
+12. An exclusion never changes the figures of another return.
+13. No report is excluded by a row that gives another amount or another return for it.
 
 ## Other rules
 - The first problem in the input stops the whole run, and no findings are printed.

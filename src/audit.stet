@@ -31,7 +31,7 @@ pub fn audit(batch: Batch) -> Audit {
   claim if succeeds { rules.is_right_audit(batch, result) }
 
   // A return's figures come from the table, what it declares and its own reports that count. Rule
-  // 13 follows from this, in `other_returns_keep_their_figures`.
+  // 12 follows from this, in `other_returns_keep_their_figures`.
   claim if succeeds {
     corrections.standing(batch.reports) returns kept
       and effective_amounts(kept, batch.duplicates) returns left

@@ -42,7 +42,7 @@ pub spec fn named_payments_count_once(standing: Reports, duplicates: [Duplicate]
   }
 }
 
-// Rule 15. Where payments aren't named, each document is one payment.
+// Rule 6. Where payments aren't named, each document is one payment.
 pub spec fn documents_are_taken_out_once(duplicates: [Duplicate]) -> Bool {
   every at, one in duplicates {
     every other_at, other in duplicates {

@@ -12,7 +12,7 @@ import ./unexplained { Assessment }
 import ./worklist { Worklist }
 import ./worklist_rules { assesses_each_return, is_right_worklist }
 
-// Rule 11. Only the reports of a finding put money on its lines.
+// Rule 10. Only the reports of a finding put money on its lines.
 pub proof fn is_never_evidence(batch: Batch, id: Text) {
   require is_keyed_by_id(batch.reports), is_excluded(batch.exclusions, id)
   claim if audit(batch) returns found {
@@ -23,7 +23,7 @@ pub proof fn is_never_evidence(batch: Batch, id: Text) {
   }
 }
 
-// Rule 11 again. `audit` and `draw_up` claim that their answers are right in these senses.
+// Rule 10 again. `audit` and `draw_up` claim that their answers are right in these senses.
 pub proof fn is_in_no_listed_group(
   batch: Batch,
   found: Audit,
@@ -47,7 +47,7 @@ pub proof fn is_in_no_listed_group(
   }
 }
 
-// Rule 14. Nobody is cleared of more than the examiner wrote, or by a row that's meant for another.
+// Rule 13. Nobody is cleared of more than the examiner wrote, or by a row that's meant for another.
 pub proof fn clears_just_what_its_row_says(batch: Batch) {
   require is_keyed_by_id(batch.reports)
   claim if audit(batch) returns found {

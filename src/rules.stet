@@ -42,7 +42,7 @@ pub spec fn is_right_audit(batch: Batch, outcome: Audit) -> Bool {
     and outcome.totals.uncovered.units == findings.sum(finding => finding.totals.uncovered.units)
 }
 
-// Rules 5, 6 and 11. The finding has each report of its return once, unless it's corrected or
+// Rules 5, 6 and 10. The finding has each report of its return once, unless it's corrected or
 // excluded, and no other. Each is as it was filed, less the double reporting that's documented
 // against it.
 pub spec fn lists_effective_reports(batch: Batch, finding: Finding) -> Bool {
@@ -64,7 +64,7 @@ pub spec fn lists_effective_reports(batch: Batch, finding: Finding) -> Bool {
     }
 }
 
-// Rule 12. A return's exclusions in the order of their file, with the amounts that were filed.
+// Rule 11. A return's exclusions in the order of their file, with the amounts that were filed.
 pub spec fn excluded_reports(
   reports: Reports,
   rows: [Exclusion],

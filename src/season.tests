@@ -1,5 +1,5 @@
-// A drawn season of returns, and a model of its worklist that's written from the ticket's words.
-// It has no flow, and finds what's unexplained by trying every set of categories.
+// A drawn season of returns, and a model of its worklist that's written from README.md and
+// NOTES.md. It has no flow, and finds what's unexplained by trying every set of categories.
 import ./input { Batch }
 import ./model { Category, Files, LineSet }
 import ./money { Amount }

@@ -93,7 +93,7 @@ pub spec fn is_tally(
       == assessments.sum(one => if counts(one) { one.unexplained.units } else { 0 })
 }
 
-// Rule 10. The four outcomes add up to the row for all returns.
+// Rule 9. The four outcomes add up to the row for all returns.
 pub spec fn adds_up(rows: [Tally]) -> Bool {
   rows is [listed, small, rounding, covered, all]
     and listed.returns + small.returns + rounding.returns + covered.returns == all.returns
@@ -151,7 +151,7 @@ pub spec fn is_least_left(office: Table, filing: Filing, allowance: Int, cents: 
     }
 }
 
-// Rule 9. The groups share no report or line, so no allowance or cent is counted twice.
+// Rule 4. The groups share no report or line, so no allowance or cent is counted twice.
 pub spec fn has_true_groups(
   office: Table,
   declared: Map<Text, Amount>,

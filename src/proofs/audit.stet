@@ -151,7 +151,7 @@ proof fn rows_are_effective(
   claim rules.lists_effective_reports(batch, finding)
 }
 
-// Rule 13. Two batches differ only in their exclusions, and not in those of this return.
+// Rule 12. Two batches differ only in their exclusions, and not in those of this return.
 pub proof fn other_returns_keep_their_figures(one: Batch, other: Batch, at: Size) {
   require is_keyed_by_id(one.reports),
     identical(other, Batch { ..one, exclusions: other.exclusions })

@@ -1,9 +1,10 @@
 import ./refusal { Refusal }
+import ./samples { Files }
 
 // Each link is a report's id, and the id that it corrects or "".
 fn standing_ids(links: [(Str, Str)]) -> List<Text> {
-  rows = links.map(((id, corrects)) => "{id},{corrects},ann,Acme,fees,1\n").join("")
-  standing(input.read_reports("report,corrects,return,payer,category,amount\n{rows}")).keys()
+  reports = links.map(((id, corrects)) => "{id},ann,Acme,fees,1,{corrects}")
+  standing(Files { reports }.batch().reports).keys()
 }
 
 test "only the last of a chain stands, whatever the order of the rows" {
@@ -45,7 +46,10 @@ test "a correction of a stranger's report is refused at its own row, wherever th
     ("A,,ann,Acme B,A,bo,Mill C,A,ann,Acme", 3),  // The real correction comes later.
     ("A,,ann,Acme B,A,bo,Acme C,B,ann,Mill", 4),  // It's only like the first of its chain.
   )
-  text = "report,corrects,return,payer,category,amount\n"
-    + rows.words().map(cells => "{cells},fees,1\n").join("")
-  expect standing(input.read_reports(text)) fails Refusal { file: :reports, row, .. }
+  files = Files {
+    reports: rows.words().map(cells => "{cells},fees,1"),
+    headers: [(:reports, "report,corrects,return,payer,category,amount")],
+  }
+
+  expect standing(files.batch().reports) fails Refusal { file: :reports, row, .. }
 }

@@ -1,4 +1,6 @@
-const report_header = "report,return,payer,category,amount,corrects\n"
+import ./samples { full_header, header }
+
+const report_header = header(:reports) + "\n"
 
 test "a spreadsheet's export is read, whatever the order of its columns" {
   returns = read_returns("\u{feff}Amount, Line ,note,Return\r\n 12.5,\"tips, cash\",x,ann\r\n\r\n")
@@ -12,14 +14,14 @@ test "extra columns are ignored, even if they have the same name" {
 
 test "no extra columns change what's read, wherever they are" (extras: List<(u8, u8)>) {
   names: List<Text> = ["note", "Note", "payer", "amounts", "", " "]
-  var header: List<Text> = ["return", "line", "amount"], row: List<Text> = ["ann", "wages", "5"]
+  var columns: List<Text> = ["return", "line", "amount"], row: List<Text> = ["ann", "wages", "5"]
   for (position, name) in extras {
-    at = Int(position) % (header.size + 1)
-    header.insert(at, names[Int(name) % names.size])
+    at = Int(position) % (columns.size + 1)
+    columns.insert(at, names[Int(name) % names.size])
     row.insert(at, "7")
   }
 
-  expect read_returns("{header.join(",")}\n{row.join(",")}\n")
+  expect read_returns("{columns.join(",")}\n{row.join(",")}\n")
     == read_returns("return,line,amount\nann,wages,5\n")
 }
 
@@ -176,16 +178,17 @@ test "an exclusion needs its report and its reason" {
 
 // A header and three good rows. The first column is ignored.
 fn good_rows(file: InputFile, note: Str) -> List<List<Text>> {
-  (header, row) = match file {
-    :permitted => ("category,line", "fees,line#")
-    :returns => ("return,line,amount", "ann,line#,5")
-    :reports => ("report,return,payer,category,amount,corrects", "A#,ann,Acme,fees,5,")
-    :duplicates => ("report,also_in,amount,document,payment", "A#,B,5,letter,invoice")
-    :excluded => ("report,reason", "A#,namesake")
+  row = match file {
+    :permitted => "fees,line#"
+    :returns => "ann,line#,5"
+    :reports => "A#,ann,Acme,fees,5,"
+    :duplicates => "A#,B,5,letter,invoice"
+    :excluded => "A#,namesake"
   }
 
+  columns: Text = if file == :duplicates { full_header(file) } else { header(file) }
   [0, 1, 2, 3].map(at => {
-    cells = if at == 0 { header } else { row }
+    cells = if at == 0 { columns[..] } else { row }
     var with_note: List<Text> = [note]
     for cell in cells.split(',') { with_note.push(cell.replace("#", "{at}")) }
     with_note

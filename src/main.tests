@@ -1,6 +1,7 @@
 // These tests run the real main on a simulated machine.
 import server/scenarios { CommandResult, run_command, start_command, write_file }
 import ./model { Cents, Event, LineSet }
+import ./samples { Files }
 import ./season { Pennies, Season }
 import ./wording
 
@@ -19,12 +20,8 @@ fn write_reports(rows: Str) {
   write_file("reports.csv", "report,return,payer,category,amount,corrects\n{rows}")
 }
 
-fn write_files(files: model.Files) {
-  write_file("permitted.csv", files.permitted)
-  write_file("returns.csv", files.returns)
-  write_file("reports.csv", files.reports)
-  write_file("duplicates.csv", files.duplicates)
-  write_file("excluded.csv", files.excluded)
+fn write_files(files: Files) {
+  for file in InputFile.all { write_file("{file}.csv", files.text(file) else continue) }
 }
 
 test "the example flags one return" with scenarios {

@@ -2,8 +2,8 @@
 // model plays a year of events in order, and finds the shortfall by trying every set of lines.
 import ./audit
 import ./findings { Audit, ExcludedReport, Finding, Removal, ReplacedReport }
-import ./input
 import ./money { Amount }
+import ./samples { Files }
 
 pub type Filer = Int where 0 <= it < 2
 pub type Category = Int where 0 <= it < 3
@@ -113,10 +113,6 @@ pub fn year_of(events: [Event]) -> Year {
 
 fn has_line(set: Int, line: Int) -> Bool { ((set >> line) & 1) == 1 }
 
-fn csv_of(header: Str, rows: [Text]) -> Text { "{header}\n{rows.join("\n")}" }
-
-pub data Files { permitted: Text, returns: Text, reports: Text, duplicates: Text, excluded: Text }
-
 pub fn files_of(permits: [LineSet], declared: [[Cents; 4]], year: Year) -> Files {
   var table_rows = List<Text>(), return_rows = List<Text>()
   for line in 0..4 {
@@ -128,21 +124,11 @@ pub fn files_of(permits: [LineSet], declared: [[Cents; 4]], year: Year) -> Files
   }
 
   Files {
-    permitted: csv_of("category,line", table_rows),
-    returns: csv_of("return,line,amount", return_rows),
-    reports: csv_of("report,return,payer,category,amount,corrects", year.report_rows),
-    duplicates: csv_of("report,also_in,amount,document", year.duplicate_rows),
-    excluded: csv_of("report,reason", year.excluded.map(((_, one)) => "{one.id},{one.reason}")),
-  }
-}
-
-pub fn batch_of(files: Files) -> input.Batch {
-  input.Batch {
-    office: input.read_table(files.permitted),
-    returns: input.read_returns(files.returns),
-    reports: input.read_reports(files.reports),
-    duplicates: input.read_duplicates(files.duplicates),
-    exclusions: input.read_exclusions(files.excluded),
+    permitted: table_rows,
+    returns: return_rows,
+    reports: year.report_rows,
+    duplicates: year.duplicate_rows,
+    excluded: year.excluded.map(((_, one)) => "{one.id},{one.reason}"),
   }
 }
 
@@ -228,7 +214,7 @@ test "an audit matches the model, whichever way round the rows are" (
     year.excluded.reverse()
   }
 
-  check_audit(audit.audit(batch_of(files_of(permits, declared, year))), permits, declared, year)
+  check_audit(audit.audit(files_of(permits, declared, year).batch()), permits, declared, year)
 }
 
 test "a return's finding is the same without the other return's exclusions" (
@@ -238,8 +224,8 @@ test "a return's finding is the same without the other return's exclusions" (
   filer: Filer,
 ) {
   var year = year_of(events)
-  with_all = audit.audit(batch_of(files_of(permits, declared, year)))
+  with_all = audit.audit(files_of(permits, declared, year).batch())
   year.excluded.retain(item => item.0 == filer)
-  with_own = audit.audit(batch_of(files_of(permits, declared, year)))
+  with_own = audit.audit(files_of(permits, declared, year).batch())
   expect with_all.returns[filer] == with_own.returns[filer]
 }

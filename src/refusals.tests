@@ -1,13 +1,12 @@
 // Edits a valid batch at random, and compares what's refused with a model that's written from
 // NOTES.md. The model reads the cells itself, and shares no code with the program.
-import ./audit
-import ./findings { Audit }
-import ./input
-import ./refusal { InputFile, Refusal }
+import ./audit { audit }
+import ./refusal { InputFile }
+import ./samples { Files, full_header }
 
 // The rows of each file, in the order of InputFile.
 type Row = List<Text>
-type Files = List<List<Row>>
+type Cells = List<List<Row>>
 
 fn rows_of(text: Str) -> List<Row> {
   text.words().map(row => row.split(',').map(cell => Text(cell)))
@@ -19,7 +18,7 @@ table Exclusions         | rows: Str {
   with_amount_and_return | "F,namesake,2,ann H,namesake,1,bo"
 }
 
-fn valid_files(names_payments: Bool, exclusions: Exclusions) -> Files {
+fn valid_files(names_payments: Bool, exclusions: Exclusions) -> Cells {
   [
     rows_of("fees,business card,business card,other"),
     rows_of("ann,business,2 ann,other,1 bo,business,1"),
@@ -34,17 +33,9 @@ fn valid_files(names_payments: Bool, exclusions: Exclusions) -> Files {
   ]
 }
 
-table header(file: InputFile) -> Str {
-  :permitted  => "category,line"
-  :returns    => "return,line,amount"
-  :reports    => "report,return,payer,category,amount,corrects"
-  :duplicates => "report,also_in,amount,document,payment"
-  :excluded   => "report,reason,amount,return"
-}
-
 // An optional column is left off if the rows have no cell for it.
-fn columns_of(files: Files, file: InputFile) -> List<Text> {
-  columns = rows_of(header(file))[0]
+fn columns_of(files: Cells, file: InputFile) -> List<Text> {
+  columns = rows_of(full_header(file))[0]
   columns[..files[Int(file)].first()?.size else columns.size]
 }
 
@@ -73,7 +64,7 @@ fn cents(amount: Str) -> i128? {
 // The numbers wrap around. An edit that's made `on_copy` leaves the row, and adds the edited one.
 data Edit { file: InputFile, row: u8, column: u8, choice: u8, on_copy: Bool }
 
-fn apply(edit files: Files, change: Edit) {
+fn apply(edit files: Cells, change: Edit) {
   columns = columns_of(files, change.file)
   edit rows = files[Int(change.file)]
   if rows.is_empty() { return }
@@ -91,7 +82,7 @@ fn apply(edit files: Files, change: Edit) {
 // A file, and a row's number in it. The header is row 1.
 type Fault = (InputFile, Int)
 
-fn faults_in(files: Files, file: InputFile, is_faulty: fn(Row, [Row]) -> Bool) -> List<Fault> {
+fn faults_in(files: Cells, file: InputFile, is_faulty: fn(Row, [Row]) -> Bool) -> List<Fault> {
   var faults = List<Fault>()
   rows = files[Int(file)]
   for at, row in rows {
@@ -106,7 +97,7 @@ fn is_respelled(row: Row, earlier: [Row], column: Size) -> Bool {
   earlier.any(other => other[column] != name and other[column].upper_ascii() == name.upper_ascii())
 }
 
-fn unreadable_rows(files: Files) -> List<Fault> {
+fn unreadable_rows(files: Cells) -> List<Fault> {
   faults_in(files, :permitted, (row, earlier) => {
     row.has("") or is_respelled(row, earlier, 0) or is_respelled(row, earlier, 1)
   })
@@ -125,7 +116,7 @@ fn unreadable_rows(files: Files) -> List<Fault> {
     })
 }
 
-fn bad_corrections(files: Files) -> List<Fault> {
+fn bad_corrections(files: Cells) -> List<Fault> {
   reports = files[2]
   faults_in(files, :reports, (row, earlier) => {
     if row[5].is_empty() { return false }
@@ -140,12 +131,12 @@ fn bad_corrections(files: Files) -> List<Fault> {
   })
 }
 
-fn standing_report(files: Files, id: Str) -> Row? {
+fn standing_report(files: Cells, id: Str) -> Row? {
   if files[2].any(row => row[5] == id) { return none }
   files[2].first_where(row => row[0] == id)
 }
 
-fn cents_left(files: Files, report: Row) -> i128 {
+fn cents_left(files: Cells, report: Row) -> i128 {
   var left = cents(report[4]) else panic("it's readable")
   for row in files[3] {
     if row[0] == report[0] { left -= cents(row[2]) else panic("it's readable") }
@@ -177,7 +168,7 @@ fn are_linked(rows: [Row], from: Str, to: Str) -> Bool {
   reached.has(to)
 }
 
-fn contradicts(files: Files, row: Row, earlier: [Row]) -> Bool {
+fn contradicts(files: Cells, row: Row, earlier: [Row]) -> Bool {
   if row.get(4) is some(payment) {
     filer = standing_report(files, row[0]).map(report => report[1])
     return earlier.any(other => {
@@ -192,7 +183,7 @@ fn contradicts(files: Files, row: Row, earlier: [Row]) -> Bool {
     or are_linked(earlier.filter(other => other[3] == row[3]), row[0], row[1])
 }
 
-fn bad_duplicates(files: Files) -> List<Fault> {
+fn bad_duplicates(files: Cells) -> List<Fault> {
   faults_in(files, :duplicates, (row, earlier) => {
     report = standing_report(files, row[0]) else return true
     keeper = standing_report(files, row[1]) else return true
@@ -204,7 +195,7 @@ fn bad_duplicates(files: Files) -> List<Fault> {
   })
 }
 
-fn bad_exclusions(files: Files) -> List<Fault> {
+fn bad_exclusions(files: Cells) -> List<Fault> {
   faults_in(files, :excluded, (row, earlier) => {
     report = standing_report(files, row[0]) else return true
     earlier.any(other => other[0] == row[0])
@@ -213,15 +204,15 @@ fn bad_exclusions(files: Files) -> List<Fault> {
   })
 }
 
-fn is_excluded(files: Files, id: Str) -> Bool { files[4].any(row => row[0] == id) }
+fn is_excluded(files: Cells, id: Str) -> Bool { files[4].any(row => row[0] == id) }
 
-fn lost_payments(files: Files) -> List<Fault> {
+fn lost_payments(files: Cells) -> List<Fault> {
   faults_in(files, :duplicates, (row, _) => {
     cents(row[2]) != 0 and not is_excluded(files, row[0]) and is_excluded(files, row[1])
   })
 }
 
-fn total_cents(files: Files, reports: [Row]) -> i128 {
+fn total_cents(files: Cells, reports: [Row]) -> i128 {
   var total: i128 = 0
   for row in reports {
     if standing_report(files, row[0]) is not none and not is_excluded(files, row[0]) {
@@ -232,7 +223,7 @@ fn total_cents(files: Files, reports: [Row]) -> i128 {
   total
 }
 
-fn gaps(files: Files) -> List<Fault> {
+fn gaps(files: Cells) -> List<Fault> {
   faults_in(files, :reports, (row, earlier) => {
     if standing_report(files, row[0]) is none { return false }
     not files[1].any(declared => declared[0] == row[1])
@@ -242,7 +233,7 @@ fn gaps(files: Files) -> List<Fault> {
 }
 
 // Each kind of fault is only defined once there's none of the kinds before it.
-fn faults(files: Files) -> List<Fault> {
+fn faults(files: Cells) -> List<Fault> {
   var found = unreadable_rows(files)
   if found.is_empty() { found = bad_corrections(files) }
   if found.is_empty() { found = bad_duplicates(files) }
@@ -252,29 +243,27 @@ fn faults(files: Files) -> List<Fault> {
   found
 }
 
-fn audit_of(files: Files) -> Audit {
-  texts = InputFile.all.map(file => {
-    columns_of(files, file).join(",") + "\n" + files[Int(file)].map(row => row.join(",")).join("\n")
-  })
-
-  audit.audit(input.Batch {
-    office: input.read_table(texts[0]),
-    returns: input.read_returns(texts[1]),
-    reports: input.read_reports(texts[2]),
-    duplicates: input.read_duplicates(texts[3]),
-    exclusions: input.read_exclusions(texts[4]),
-  })
+fn as_written(files: Cells) -> Files {
+  rows = files.map(file => file.map(row => row.join(",")))
+  Files {
+    permitted: rows[0],
+    returns: rows[1],
+    reports: rows[2],
+    duplicates: rows[3],
+    excluded: rows[4],
+    headers: InputFile.all.map(file => (file, columns_of(files, file).join(","))),
+  }
 }
 
 fn is_filled(row: Row) -> Bool { row.any(cell => cell != "") }
 
-fn check_edits(valid: Files, changes: [Edit]) {
+fn check_edits(valid: Cells, changes: [Edit]) {
   var files = copy valid
   for change in changes { apply(edit files, change) }
 
   // Blank rows are skipped, but count in the number of the row that's refused.
   filled = files.map(rows => rows.filter(is_filled))
-  outcome = audit_of(files) catch refusal {
+  outcome = audit(as_written(files).batch()) catch refusal {
     rows = files[Int(refusal.file)]
     at = refusal.row - 2
     expect is_filled(rows[at])

@@ -1,8 +1,9 @@
 // A drawn season of returns, and a model of its worklist that's written from README.md and
 // NOTES.md. It has no flow, and finds what's unexplained by trying every set of categories.
 import ./input { Batch }
-import ./model { Category, Files, LineSet }
+import ./model { Category, LineSet }
 import ./money { Amount }
+import ./samples { Files }
 import ./unexplained { Assessment, DeclaredLine, EffectiveReport, UnexplainedGroup }
 import ./worklist { Tally, Worklist }
 
@@ -43,39 +44,33 @@ fn return_id(at: Int) -> Text { "f{999 - at}" }
 fn report_id(at: Int, report: Int) -> Text { "R{999 - at}-{999 - report}" }
 
 pub fn Season.files(self) -> Files {
-  var files = Files {
-    permitted: "category,line\n",
-    returns: "return,line,amount\n",
-    reports: "report,return,payer,category,amount,corrects\n",
-    duplicates: "report,also_in,amount,document\n",
-    excluded: "report,reason\n",
-  }
-
+  var permitted = List<Text>(), returns = List<Text>(), reports = List<Text>()
+  var excluded = List<Text>()
   for category in 0..3 {
-    for line in @lines_for(category) { files.permitted.add("c{category},l{line}\n") }
+    for line in @lines_for(category) { permitted.push("c{category},l{line}") }
   }
 
   for at, filer in @filers {
     for line in reverse 0..5 {
       amount = Amount.units(filer.row(line) else continue)
-      files.returns.add("{return_id(at)},l{line},{amount}\n")
+      returns.push("{return_id(at)},l{line},{amount}")
     }
 
     for report, (category, dollars) in filer.disproved {
-      files.reports.add("X{at}-{report},{return_id(at)},Acme,c{category},{dollars},\n")
-      files.excluded.add("X{at}-{report},namesake\n")
+      reports.push("X{at}-{report},{return_id(at)},Acme,c{category},{dollars},")
+      excluded.push("X{at}-{report},namesake")
     }
 
     for report, (category, _, _) in filer.reports {
       amount = Amount.units(filer.reported(report))
-      files.reports.add("{report_id(at, report)},{return_id(at)},P{report},c{category},{amount},\n")
+      reports.push("{report_id(at, report)},{return_id(at)},P{report},c{category},{amount},")
     }
   }
 
-  files
+  Files { permitted, returns, reports, duplicates: [], excluded }
 }
 
-pub fn Season.batch(self) -> Batch { model.batch_of(@files()) }
+pub fn Season.batch(self) -> Batch { @files().batch() }
 
 // The lines that these reports may use, in the order in which they come up.
 fn Season.lines_of(self, filer: Filer, reports: [Int]) -> List<Int> {

@@ -1,7 +1,8 @@
 import ./audit
-import ./model { LineSet }
-import ./season { Filer, Pennies, Season }
 import ./input
+import ./model { LineSet }
+import ./samples { Files }
+import ./season { Filer, Pennies, Season }
 
 fn assess_first(batch: input.Batch, rounding: Rounding) -> Assessment {
   assess(batch.office, batch.returns.value_at(0), audit.audit(batch).returns[0], rounding)
@@ -13,14 +14,11 @@ test "an assessment matches the model" (permits: [LineSet; 3], filer: Filer, rou
 }
 
 test "allowances can split a group, and its reports stay in their file's order" {
-  batch = model.batch_of(model.Files {
-    permitted: "category,line\nsalary,wages\nrent,rents\nodd,wages\nodd,rents\nodd,other",
-    returns: "return,line,amount\nann,wages,10\nann,rents,20",
-    reports: "report,return,payer,category,amount,corrects\n"
-      + "D,ann,P,salary,6,\nC,ann,P,odd,0.49,\nB,ann,P,rent,21,\nA,ann,P,salary,6,",
-    duplicates: "report,also_in,amount,document",
-    excluded: "report,reason",
-  })
+  batch = Files {
+    permitted: ["salary,wages", "rent,rents", "odd,wages", "odd,rents", "odd,other"],
+    returns: ["ann,wages,10", "ann,rents,20"],
+    reports: ["D,ann,P,salary,6,", "C,ann,P,odd,0.49,", "B,ann,P,rent,21,", "A,ann,P,salary,6,"],
+  }.batch()
 
   expect assess_first(batch, 0).groups.map(group => group.reports) == [["D", "C", "B", "A"]]
   assessment = assess_first(batch, 0.49)

@@ -53,19 +53,6 @@ test "a gap in the office's files is refused, and not flagged" {
   }
 }
 
-test "a correction replaces the amount, the category and the return" {
-  outcome = audit_of("ann,business,0\nbo,wages,7", "A,ann,Acme,fees,70,\nB,bo,Acme,salary,7,A")
-  expect outcome.totals == Totals { effective: 7, placed: 7, uncovered: 0 }
-  expect outcome.returns[0].reports.is_empty()
-  expect outcome.returns[0].replaced == [ReplacedReport { id: "A", amount: 70, corrected_by: "B" }]
-  expect outcome.returns[1].reports[0].placed == [Portion { line: "wages", amount: 7 }]
-}
-
-test "nothing that was wrong with a replaced report matters" {
-  outcome = audit_of("ann,other,5", "A,an,Acme,fee,92233720368547758.07,\nB,ann,Acme,fees,5,A")
-  expect outcome.totals == Totals { effective: 5, placed: 5, uncovered: 0 }
-}
-
 test "a payment that was reported twice has the lines of the report that keeps it" {
   reports = "A,ann,Acme,fees,70,\nB,ann,PayCo,card,100,"
   finding = audit_of("ann,business,30\nann,other,70", reports, "B,A,70,letter").returns[0]

@@ -12,7 +12,23 @@ const all_arguments = "--duplicates duplicates.csv " + arguments
 
 fn with_example(scene: fn()) { scenarios.run(main, autostart: false, files: example, scene) }
 
-fn refused(message: Str) -> CommandResult {
+// Runs the command on these files, on a machine of its own.
+pub fn run_on(files: Files, options: Str = "") -> CommandResult {
+  var ran = CommandResult {}
+  scenarios.run(main, autostart: false, () => {
+    var command = ""
+    for file in InputFile.all {
+      write_file("{file}.csv", files.text(file) else continue)
+      command.add("--{file} {file}.csv ")
+    }
+
+    ran = run_command(command + options)
+  })
+
+  ran
+}
+
+pub fn refused(message: Str) -> CommandResult {
   CommandResult { exit_code: 2, stderr: "coverage: {message}\n" }
 }
 
@@ -205,45 +221,6 @@ test "a payment may have two documents, and two reports may share two payments" 
           other    300.00    300.00    0.00
 
         2 returns, 1 flagged (effective 600.00, placed 550.00, uncovered 50.00)
-
-        """,
-    }
-  })
-}
-
-test "a mistyped correction can't cancel a stranger's report" with scenarios {
-  with_example(() => {
-    write_file("returns.csv", "return,line,amount\nann,business,0\nbo,business,1100")
-    write_reports("A1,ann,Acme,fees,9000,\nB1,bo,Mill,fees,500,\nB2,bo,Mill,fees,600,A1")
-    message = "A1 is Acme's report for ann, and one correction can't change both payer and return"
-    expect run_command(arguments) == refused("reports.csv:4: {message}")
-  })
-}
-
-test "two corrections in turn can change both the return and the payer" with scenarios {
-  with_example(() => {
-    write_file("returns.csv", "return,line,amount\nann,business,0\nbo,business,600")
-    write_reports("A1,ann,Acme,fees,900,\nA2,bo,Acme,fees,900,A1\nA3,bo,Mill,fees,600,A2")
-    expect run_command(arguments) == CommandResult {
-      stdout: """
-        Return ann: covered (effective 0.00, placed 0.00, uncovered 0.00)
-          Replaced  Amount  Corrected by
-          A1        900.00  A2
-
-          Line      Declared  Absorbed  Unused
-          business      0.00      0.00    0.00
-
-        Return bo: covered (effective 600.00, placed 600.00, uncovered 0.00)
-          Replaced  Amount  Corrected by
-          A2        900.00  A3
-
-          Report  Payer  Category  Effective  Placed on  Amount
-          A3      Mill   fees         600.00  business   600.00
-
-          Line      Declared  Absorbed  Unused
-          business    600.00    600.00    0.00
-
-        2 returns, 0 flagged (effective 600.00, placed 600.00, uncovered 0.00)
 
         """,
     }

@@ -17,6 +17,12 @@ pub data Files {
   headers: List<(InputFile, Text)> = [],
 }
 
+// A wider table than the one above. It's the one in example/.
+pub const example_table: List<Text> = [
+  "salary,wages", "fees,business", "fees,other", "card,business", "card,rents", "rent,rents",
+  "interest,interest",
+]
+
 // The columns that a file has to have.
 pub table header(file: InputFile) -> Str {
   :permitted  => "category,line"

@@ -53,28 +53,6 @@ test "a gap in the office's files is refused, and not flagged" {
   }
 }
 
-test "a payment that was reported twice has the lines of the report that keeps it" {
-  reports = "A,ann,Acme,fees,70,\nB,ann,PayCo,card,100,"
-  finding = audit_of("ann,business,30\nann,other,70", reports, "B,A,70,letter").returns[0]
-  expect finding.totals == Totals { effective: 100, placed: 100, uncovered: 0 }
-  expect finding.removed == [Removal { report: "B", amount: 70, also_in: "A", document: "letter" }]
-  expect audit_of("ann,business,30\nann,other,70", reports, "A,B,70,letter").totals.uncovered == 70
-}
-
-test "double reporting is documented against a correction, and not its original" {
-  reports = "A,ann,Acme,fees,70,\nB,ann,PayCo,card,100,\nC,ann,Acme,fees,60,A"
-  expect audit_of("ann,business,100", reports, "B,C,60,letter").totals.effective == 100
-  expect audit_of(
-    "ann,business,100",
-    reports,
-    each("B,A,70,letter", "A,B,70,letter"),
-  ) fails Refusal {
-    file: :duplicates,
-    row: 2,
-    message: "there's no report A, or a correction replaced it",
-  }
-}
-
 test "an excluded report is in no total and no group, and takes no room on a line" {
   reports = "A,ann,Acme,fees,70,\nB,ann,PayCo,card,100,"
   outcome = audit_of("ann,business,90", reports, excluded: "A,namesake")

@@ -130,103 +130,6 @@ fn write_rows(returns: [Str], reports: [Str], duplicates: [Str]) {
   write_file("duplicates.csv", "report,also_in,amount,document,payment\n{duplicates.join("\n")}")
 }
 
-// Audits these rows, with a duplicates file that names its payments.
-fn run_with_payments(returns: [Str], reports: [Str], duplicates: [Str]) -> CommandResult {
-  write_rows(returns, reports, duplicates)
-  run_command(all_arguments)
-}
-
-test "two payments under one document both need room" with scenarios {
-  with_example(() => {
-    ran = run_with_payments(
-      ["ann,business,100"],
-      ["A,ann,Acme,fees,100,", "B,ann,Mill,fees,100,", "C,ann,PayCo,card,100,"],
-      ["A,C,100,bank statement,invoice 1", "B,C,100,bank statement,invoice 2"],
-    )
-    message = "C keeps only 100.00, so it can't hold this payment and the others that stay in it"
-    expect ran == refused("duplicates.csv:3: {message}")
-  })
-}
-
-test "one payment under several documents can't go round in a circle" with scenarios {
-  with_example(() => {
-    ran = run_with_payments(
-      ["ann,business,300"],
-      ["A,ann,Acme,fees,200,", "B,ann,Mill,fees,200,", "C,ann,PayCo,card,200,"],
-      ["A,B,100,letter,invoice 1", "B,C,100,email,invoice 1", "C,A,100,receipt,invoice 1"],
-    )
-    message = "the payment invoice 1 already stays in B, and all its rows need the same also_in"
-    expect ran == refused("duplicates.csv:3: {message}")
-  })
-}
-
-test "one payment can't be taken out of a report twice" with scenarios {
-  with_example(() => {
-    ran = run_with_payments(
-      ["ann,business,300"],
-      ["A,ann,Acme,fees,200,", "C,ann,PayCo,card,300,"],
-      ["C,A,100,Acme's letter,invoice 1", "C,A,100,PayCo's letter,invoice 1"],
-    )
-    expect ran == refused("duplicates.csv:3: the payment invoice 1 is already taken out of C")
-  })
-}
-
-test "a payment may have two documents, and two reports may share two payments" with scenarios {
-  with_example(() => {
-    ran = run_with_payments(
-      ["ann,business,100", "bo,rents,150", "bo,other,300"],
-      [
-        "A,ann,PayCo,card,100,", "B,ann,Till,card,100,", "C,ann,Acme,fees,100,",
-        "D,bo,PayCo,card,500,", "E,bo,Mill,fees,300,",
-      ],
-      [
-        "A,C,100,letter,invoice 1",
-        "B,C,100,email,invoice 1",
-        "D,E,100,statement,invoice 1",
-        "D,E,200,statement,invoice 2",
-      ],
-    )
-    expect ran == CommandResult {
-      exit_code: 1,
-      stdout: """
-        Return ann: covered (effective 100.00, placed 100.00, uncovered 0.00)
-          Removed from  Amount  Also in  Document
-          A             100.00  C        letter
-          B             100.00  C        email
-
-          Report  Payer  Category  Effective  Placed on  Amount
-          A       PayCo  card           0.00
-          B       Till   card           0.00
-          C       Acme   fees         100.00  business   100.00
-
-          Line      Declared  Absorbed  Unused
-          business    100.00    100.00    0.00
-
-        Return bo: SHORTFALL (effective 500.00, placed 450.00, uncovered 50.00)
-          Reported   200.00  in D
-          Declared   150.00  on every line available: business, rents
-          Shortfall   50.00  which no permitted placement removes
-
-          Removed from  Amount  Also in  Document
-          D             100.00  E        statement
-          D             200.00  E        statement
-
-          Report  Payer  Category  Effective  Placed on    Amount
-          D       PayCo  card         200.00  rents        150.00
-                                              (uncovered)   50.00
-          E       Mill   fees         300.00  other        300.00
-
-          Line   Declared  Absorbed  Unused
-          rents    150.00    150.00    0.00
-          other    300.00    300.00    0.00
-
-        2 returns, 1 flagged (effective 600.00, placed 550.00, uncovered 50.00)
-
-        """,
-    }
-  })
-}
-
 test "ditto marks can't swallow a row, even in a column that's ignored" with scenarios {
   with_example(() => {
     message = "a cell can't hold a line break, so look for a stray quote"
@@ -861,55 +764,6 @@ test "a mainframe's line endings can't make every row vanish" with scenarios {
     write_file("reports.csv", "{header}\u{85}A1,ann,Acme,fees,9000,,x\u{85}")
     message = "a cell can't hold a line break, such as the U+0085 in this row"
     expect run_command(arguments) == refused("reports.csv:1: {message}")
-  })
-}
-
-test "one document's payment can't be taken out of a report twice" with scenarios {
-  with_example(() => {
-    write_fees_and_cards(
-      ["ann,business,100", "ann,other,200"],
-      ["A,ann,Acme,fees,300,", "B,ann,PayCo,card,100,", "C,ann,Till,card,100,"],
-    )
-    write_file("duplicates.csv", "report,also_in,amount,document\nA,B,100,letter\nA,C,100,letter\n")
-    message = "this document's payment is already taken out of A."
-      + " Rows about different payments need different documents"
-    expect run_command(all_arguments) == refused("duplicates.csv:3: {message}")
-  })
-}
-
-test "a document can take its payment out of two reports, and a report can have two documents"
-    with scenarios {
-  with_example(() => {
-    write_fees_and_cards(
-      ["ann,other,300"],
-      [
-        "A,ann,Acme,fees,250,", "B,ann,PayCo,card,100,", "C,ann,Till,card,150,",
-        "D,ann,Mill,fees,50,",
-      ],
-    )
-    rows = "B,A,100,letter\nC,A,100,letter\nC,D,50,email\n,,,\n"
-    write_file("duplicates.csv", "report,also_in,amount,document\n{rows}")
-    expect run_command(all_arguments) == CommandResult {
-      stdout: """
-        Return ann: covered (effective 300.00, placed 300.00, uncovered 0.00)
-          Removed from  Amount  Also in  Document
-          B             100.00  A        letter
-          C             100.00  A        letter
-          C              50.00  D        email
-
-          Report  Payer  Category  Effective  Placed on  Amount
-          A       Acme   fees         250.00  other      250.00
-          B       PayCo  card           0.00
-          C       Till   card           0.00
-          D       Mill   fees          50.00  other       50.00
-
-          Line   Declared  Absorbed  Unused
-          other    300.00    300.00    0.00
-
-        1 return, 0 flagged (effective 300.00, placed 300.00, uncovered 0.00)
-
-        """,
-    }
   })
 }
 

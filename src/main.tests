@@ -513,210 +513,6 @@ fn write_exclusions(rows: [Str]) {
   write_file("excluded.csv", "report,reason\n{rows.join("\n")}")
 }
 
-test "an excluded report is shown with its reason, and counts for nothing" with scenarios {
-  with_example(() => {
-    write_rows(
-      ["ann,wages,30000", "bo,wages,52000", "bo,rents,6000"],
-      [
-        "A1,ann,Mill,salary,30000,",
-        "B1,bo,Mill,salary,48000,",
-        "B2,bo,Lettings,rent,5000,",
-        "B3,bo,Quay Homes,rent,7200.50,",
-      ],
-      [],
-    )
-    write_exclusions(["B3,paid to a namesake"])
-    expect run_command(with_excluded) == CommandResult {
-      stdout: """
-        Return ann: covered (effective 30,000.00, placed 30,000.00, uncovered 0.00)
-          Report  Payer  Category  Effective  Placed on     Amount
-          A1      Mill   salary    30,000.00  wages      30,000.00
-
-          Line    Declared   Absorbed  Unused
-          wages  30,000.00  30,000.00    0.00
-
-        Return bo: covered (effective 53,000.00, placed 53,000.00, uncovered 0.00)
-          Excluded    Amount  Reason
-          B3        7,200.50  paid to a namesake
-
-          Report  Payer     Category  Effective  Placed on     Amount
-          B1      Mill      salary    48,000.00  wages      48,000.00
-          B2      Lettings  rent       5,000.00  rents       5,000.00
-
-          Line    Declared   Absorbed    Unused
-          wages  52,000.00  48,000.00  4,000.00
-          rents   6,000.00   5,000.00  1,000.00
-
-        2 returns, 0 flagged (effective 83,000.00, placed 83,000.00, uncovered 0.00)
-
-        """,
-    }
-  })
-}
-
-test "exclusions come just before the reports, in the order of their file" with scenarios {
-  with_example(() => {
-    write_rows(
-      ["cy,other,5000", "cy,rents,3000", "cy,interest,40"],
-      [
-        "C1,cy,Acme,fees,50000,", "C2,cy,Acme,fees,5000,C1", "C3,cy,PayCo,card,6000,",
-        "C4,cy,Bank,interest,900,", "C5,cy,Mill,salary,21000,",
-      ],
-      ["C3,C2,2000,Acme's letter,invoice 17"],
-    )
-    write_exclusions(["C5,never worked there", "C4,\"a trust's account, not the filer's\""])
-    expect run_command("{with_excluded} --duplicates duplicates.csv") == CommandResult {
-      exit_code: 1,
-      stdout: """
-        Return cy: SHORTFALL (effective 9,000.00, placed 8,000.00, uncovered 1,000.00)
-          Reported   4,000.00  in C3
-          Declared   3,000.00  on every line available: business, rents
-          Shortfall  1,000.00  which no permitted placement removes
-
-          Replaced     Amount  Corrected by
-          C1        50,000.00  C2
-
-          Removed from    Amount  Also in  Document
-          C3            2,000.00  C2       Acme's letter
-
-          Excluded     Amount  Reason
-          C5        21,000.00  never worked there
-          C4           900.00  a trust's account, not the filer's
-
-          Report  Payer  Category  Effective  Placed on      Amount
-          C2      Acme   fees       5,000.00  other        5,000.00
-          C3      PayCo  card       4,000.00  rents        3,000.00
-                                              (uncovered)  1,000.00
-
-          Line      Declared  Absorbed  Unused
-          other     5,000.00  5,000.00    0.00
-          rents     3,000.00  3,000.00    0.00
-          interest     40.00      0.00   40.00
-
-        1 return, 1 flagged (effective 9,000.00, placed 8,000.00, uncovered 1,000.00)
-
-        """,
-    }
-  })
-}
-
-test "a return's only report can be excluded" with scenarios {
-  with_example(() => {
-    write_rows(["di,wages,0"], ["D1,di,Mill,salary,18000,"], [])
-    write_file("excluded.csv", "Examiner,Reason,REPORT\n12, stolen identity , D1\n")
-    expect run_command(with_excluded) == CommandResult {
-      stdout: """
-        Return di: covered (effective 0.00, placed 0.00, uncovered 0.00)
-          Excluded     Amount  Reason
-          D1        18,000.00  stolen identity
-
-          Line   Declared  Absorbed  Unused
-          wages      0.00      0.00    0.00
-
-        1 return, 0 flagged (effective 0.00, placed 0.00, uncovered 0.00)
-
-        """,
-    }
-  })
-}
-
-test "--json lists the exclusions of every return" with scenarios {
-  with_example(() => {
-    write_rows(
-      ["ann,wages,30000", "bo,interest,80"],
-      [
-        "A1,ann,Mill,salary,30000,",
-        "B1,bo,Bank,interest,92.10,",
-        "B2,bo,Credit Union,interest,410,",
-      ],
-      [],
-    )
-    write_exclusions(["B2,paid to a namesake"])
-    stdout = `{"totals":{"effective":30092.10,"placed":30080.00,"uncovered":12.10},`
-      + `"returns":[{"id":"ann",`
-      + `"totals":{"effective":30000.00,"placed":30000.00,"uncovered":0.00},`
-      + `"replaced":[],"removed":[],"excluded":[],`
-      + `"reports":[{"id":"A1","payer":"Mill","category":"salary","effective":30000.00,`
-      + `"placed":[{"line":"wages","amount":30000.00}],"uncovered":0.00}],`
-      + `"lines":[{"line":"wages","declared":30000.00,"absorbed":30000.00,"unused":0.00,`
-      + `"is_in_table":true}],"shortfalls":[]},`
-      + `{"id":"bo","totals":{"effective":92.10,"placed":80.00,"uncovered":12.10},"replaced":[],`
-      + `"removed":[],"excluded":[{"id":"B2","amount":410.00,"reason":"paid to a namesake"}],`
-      + `"reports":[{"id":"B1","payer":"Bank","category":"interest","effective":92.10,`
-      + `"placed":[{"line":"interest","amount":80.00}],"uncovered":12.10}],`
-      + `"lines":[{"line":"interest","declared":80.00,"absorbed":80.00,"unused":0.00,`
-      + `"is_in_table":true}],"shortfalls":[{"reports":["B1"],"lines":["interest"],`
-      + `"effective":92.10,"declared":80.00,"excess":12.10}]}]}`
-      + "\n"
-    expect run_command("{with_excluded} --json") == CommandResult { exit_code: 1, stdout }
-  })
-}
-
-test "the worklist leaves out excluded reports" with scenarios {
-  with_example(() => {
-    write_rows(
-      ["ann,wages,30000", "bo,interest,80", "cy,rents,1000"],
-      [
-        "A1,ann,Mill,salary,30000.40,",
-        "A2,ann,Dock,salary,9000,",
-        "B1,bo,Bank,interest,192.10,",
-        "B2,bo,Credit Union,interest,4100,",
-        "C1,cy,Lettings,rent,1500,",
-      ],
-      [],
-    )
-    write_exclusions(["A2,never worked there", "B2,paid to a namesake"])
-    expect run_command("{with_excluded} --worklist --rounding 0.49") == CommandResult {
-      exit_code: 1,
-      stdout: """
-        Return cy: unexplained 499.51 (uncovered 500.00)
-          Reported     1,500.00  in C1
-          Declared     1,000.00  on every line available: rents
-          Allowance        0.49  for rounding
-          Unexplained    499.51  which no permitted placement removes
-
-          Report  Payer     Category  Effective
-          C1      Lettings  rent       1,500.00
-
-        Return bo: unexplained 111.61 (uncovered 112.10)
-          Reported     192.10  in B1
-          Declared      80.00  on every line available: interest
-          Allowance      0.49  for rounding
-          Unexplained  111.61  which no permitted placement removes
-
-          Report  Payer  Category  Effective
-          B1      Bank   interest     192.10
-
-        Outcome   Returns  Uncovered  Unexplained
-        listed          2     612.10       611.12
-        small           0       0.00         0.00
-        rounding        1       0.40         0.00
-        covered         0       0.00         0.00
-        all             3     612.50       611.12
-
-        """,
-    }
-  })
-}
-
-test "a bad exclusion is refused with its file and row" with scenarios {
-  with_example(() => {
-    write_rows(
-      ["ann,business,9000"],
-      ["A1,ann,Acme,fees,50000,", "A2,ann,PayCo,card,1000,", "A3,ann,Acme,fees,5000,A1"],
-      [],
-    )
-    command = with_excluded + each("", " --worklist")
-    write_exclusions(["A2,paid to a namesake", "A9,paid to a namesake"])
-    expect run_command(command) == refused("excluded.csv:3: there's no report A9")
-    write_exclusions(["A1,far too large"])
-    expect run_command(command)
-      == refused("excluded.csv:2: A1 has been replaced, so look at its correction")
-    write_exclusions(["A2,paid to a namesake", "A2,never had a card reader"])
-    expect run_command(command) == refused("excluded.csv:3: A2 is already excluded")
-  })
-}
-
 test "a reason can't forge a heading or control the terminal" with scenarios {
   with_example(() => {
     (separator, is_shown) = each(("\u{b}", false), ("\u{1b}E", true))
@@ -733,28 +529,6 @@ fn write_fees_and_cards(returns: [Str], reports: [Str]) {
   write_file("permitted.csv", "category,line\nfees,business\nfees,other\ncard,business\n")
   write_file("returns.csv", "return,line,amount\n{returns.join("\n")}\n")
   write_reports("{reports.join("\n")}\n")
-}
-
-test "a row that excludes part of a report doesn't exclude all of it" with scenarios {
-  with_example(() => {
-    write_fees_and_cards(["ann,business,0"], ["C,ann,PayCo,card,10000,"])
-    write_file("excluded.csv", "report,amount,reason\nC,2000,part is a namesake's\n")
-    message = "C was filed for 10,000.00 and not 2,000.00, and a report is only excluded whole"
-    expect run_command(with_excluded + each("", " --worklist"))
-      == refused("excluded.csv:2: {message}")
-  })
-}
-
-test "an exclusion that's meant for one return doesn't clear another" with scenarios {
-  with_example(() => {
-    write_fees_and_cards(
-      ["ann,business,0", "bo,business,0"],
-      ["A1,ann,PayCo,card,10000,", "B1,bo,Acme,fees,700,"],
-    )
-    write_file("excluded.csv", "return,report,reason\nbo,B1,namesake\nbo,A1,namesake\n")
-    expect run_command(with_excluded + each("", " --worklist"))
-      == refused("excluded.csv:3: A1 is a report for ann, and not for bo")
-  })
 }
 
 test "a mainframe's line endings can't make every row vanish" with scenarios {

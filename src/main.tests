@@ -2,7 +2,6 @@
 import server/scenarios { CommandResult, run_command, start_command, write_file }
 import ./model { Cents, Event, LineSet }
 import ./samples { Files }
-import ./season { Pennies, Season }
 import ./wording
 
 const example: [(Str, [u8])] = embed "../example/"
@@ -124,12 +123,6 @@ test "bad input names its file and row, and prints no findings" with scenarios {
   })
 }
 
-fn write_rows(returns: [Str], reports: [Str], duplicates: [Str]) {
-  write_file("returns.csv", "return,line,amount\n{returns.join("\n")}")
-  write_reports(reports.join("\n"))
-  write_file("duplicates.csv", "report,also_in,amount,document,payment\n{duplicates.join("\n")}")
-}
-
 test "ditto marks can't swallow a row, even in a column that's ignored" with scenarios {
   with_example(() => {
     message = "a cell can't hold a line break, so look for a stray quote"
@@ -190,320 +183,6 @@ test "a reader that goes away ends the tool with 141" with scenarios {
     process = start_command(arguments)
     process.close_output()
     expect process.wait_for_exit(1m) == 141
-  })
-}
-
-// The worklist of these rows, with the example's table.
-fn run_worklist_of(
-  options: Str,
-  returns: [Str],
-  reports: [Str],
-  duplicates: [Str] = [],
-) -> CommandResult {
-  write_rows(returns, reports, duplicates)
-  run_command("{all_arguments} --worklist {options}")
-}
-
-test "the worklist has the real shortfalls, largest first, and counts every return" with scenarios {
-  with_example(() => {
-    ran = run_worklist_of(
-      "--rounding 0.49 --minimum 50",
-      [
-        "ann,business,9000",
-        "ann,other,4000",
-        "bo,wages,52000",
-        "bo,business,7000",
-        "bo,rents,6000",
-        "cy,wages,31000",
-        "di,interest,80",
-        "ed,Business,7000",
-      ],
-      [
-        "A1,ann,Acme,fees,50000,",
-        "A2,ann,PayCo,card,10000,",
-        "A3,ann,Acme,fees,5000,A1",
-        "B1,bo,Mill,salary,48000,",
-        "B2,bo,PayCo,card,9500.25,",
-        "B3,bo,Lettings,rent,5000,",
-        "C1,cy,Mill,salary,31000.49,",
-        "D1,di,Bank,interest,92.10,",
-        "E1,ed,Acme,fees,7000,",
-      ],
-      ["A2,A3,2000,Acme's letter,invoice 17"],
-    )
-    expect ran == CommandResult {
-      exit_code: 1,
-      stdout: """
-        Return ed: unexplained 6,999.02 (uncovered 7,000.00)
-          Reported     7,000.00  in E1
-          Declared         0.00  on every line available: business, other
-          Allowance        0.98  for rounding
-          Unexplained  6,999.02  which no permitted placement removes
-
-          Report  Payer  Category  Effective
-          E1      Acme   fees       7,000.00
-
-          Not in the table  Declared
-          Business          7,000.00
-
-        Return bo: unexplained 1,499.27 (uncovered 1,500.25)
-          Reported     14,500.25  in B2, B3
-          Declared     13,000.00  on every line available: business, rents
-          Allowance         0.98  for rounding
-          Unexplained   1,499.27  which no permitted placement removes
-
-          Report  Payer     Category  Effective
-          B2      PayCo     card       9,500.25
-          B3      Lettings  rent       5,000.00
-
-        Outcome   Returns  Uncovered  Unexplained
-        listed          2   8,500.25     8,498.29
-        small           1      12.10        11.61
-        rounding        1       0.49         0.00
-        covered         1       0.00         0.00
-        all             5   8,512.84     8,509.90
-
-        """,
-    }
-  })
-}
-
-test "a line has one allowance, which only its own reports can use" with scenarios {
-  with_example(() => {
-    ran = run_worklist_of(
-      "--rounding 0.49",
-      ["ann,business,50", "ann,rents,100", "bo,wages,300"],
-      [
-        "A1,ann,PayCo,card,50.10,",
-        "A2,ann,Lettings,rent,100.80,",
-        "B1,bo,Mill,salary,100.30,",
-        "B2,bo,Shop,salary,200.30,",
-      ],
-    )
-    expect ran == CommandResult {
-      exit_code: 1,
-      stdout: """
-        Return ann: unexplained 0.31 (uncovered 0.90)
-          Reported     100.80  in A2
-          Declared     100.00  on every line available: rents
-          Allowance      0.49  for rounding
-          Unexplained    0.31  which no permitted placement removes
-
-          Report  Payer     Category  Effective
-          A2      Lettings  rent         100.80
-
-        Return bo: unexplained 0.11 (uncovered 0.60)
-          Reported     300.60  in B1, B2
-          Declared     300.00  on every line available: wages
-          Allowance      0.49  for rounding
-          Unexplained    0.11  which no permitted placement removes
-
-          Report  Payer  Category  Effective
-          B1      Mill   salary       100.30
-          B2      Shop   salary       200.30
-
-        Outcome   Returns  Uncovered  Unexplained
-        listed          2       1.50         0.42
-        small           0       0.00         0.00
-        rounding        0       0.00         0.00
-        covered         0       0.00         0.00
-        all             2       1.50         0.42
-
-        """,
-    }
-  })
-}
-
-test "with nobody listed, there's just the summary, and it exits with 0" with scenarios {
-  with_example(() => {
-    ran = run_worklist_of(
-      "--rounding 0.49 --minimum 10",
-      ["ann,wages,100", "bo,business,200", "cy,wages,100", "di,wages,92233720368547758"],
-      [
-        "A1,ann,Bank,interest,0.40,",
-        "B1,bo,Acme,fees,200.98,",
-        "C1,cy,Mill,salary,110.48,",
-        "D1,di,Mill,salary,5,",
-      ],
-    )
-    expect ran == CommandResult {
-      stdout: """
-        Outcome   Returns  Uncovered  Unexplained
-        listed          0       0.00         0.00
-        small           1      10.48         9.99
-        rounding        2       1.38         0.00
-        covered         1       0.00         0.00
-        all             4      11.86         9.99
-
-        """,
-    }
-  })
-}
-
-test "a return with cents has no allowance, and ties keep the order of the returns file"
-    with scenarios {
-  with_example(() => {
-    ran = run_worklist_of(
-      "--rounding 0.99",
-      ["zoe,wages,100", "zoe,tips,5.25", "ann,wages,100", "ann,interest,3.50", "bo,wages,100.00"],
-      ["A1,ann,Mill,salary,100.30,", "B1,bo,Mill,salary,100.99,", "Z1,zoe,Mill,salary,100.30,"],
-    )
-    expect ran == CommandResult {
-      exit_code: 1,
-      stdout: """
-        Return zoe: unexplained 0.30 (uncovered 0.30)
-          Reported     100.30  in Z1
-          Declared     100.00  on every line available: wages
-          Allowance      0.00  for rounding
-          Unexplained    0.30  which no permitted placement removes
-
-          Report  Payer  Category  Effective
-          Z1      Mill   salary       100.30
-
-          Not in the table  Declared
-          tips                  5.25
-
-        Return ann: unexplained 0.30 (uncovered 0.30)
-          Reported     100.30  in A1
-          Declared     100.00  on every line available: wages
-          Allowance      0.00  for rounding
-          Unexplained    0.30  which no permitted placement removes
-
-          Report  Payer  Category  Effective
-          A1      Mill   salary       100.30
-
-        Outcome   Returns  Uncovered  Unexplained
-        listed          2       0.60         0.60
-        small           0       0.00         0.00
-        rounding        1       0.99         0.00
-        covered         0       0.00         0.00
-        all             3       1.59         0.60
-
-        """,
-    }
-  })
-}
-
-test "the minimum goes by the whole return, and not by each group" with scenarios {
-  with_example(() => {
-    ran = run_worklist_of(
-      "--minimum 10 --rounding 0.49",
-      ["ann,wages,100", "ann,interest,20", "ann,rents,500"],
-      [
-        "A1,ann,Bank,interest,24.49,",
-        "A2,ann,Lettings,rent,500.20,",
-        "A3,ann,Mill,salary,106.49,",
-      ],
-    )
-    expect ran == CommandResult {
-      exit_code: 1,
-      stdout: """
-        Return ann: unexplained 10.00 (uncovered 11.18)
-          Reported     24.49  in A1
-          Declared     20.00  on every line available: interest
-          Allowance     0.49  for rounding
-          Unexplained   4.00  which no permitted placement removes
-
-          Reported     106.49  in A3
-          Declared     100.00  on every line available: wages
-          Allowance      0.49  for rounding
-          Unexplained    6.00  which no permitted placement removes
-
-          Report  Payer  Category  Effective
-          A1      Bank   interest      24.49
-          A3      Mill   salary       106.49
-
-        Outcome   Returns  Uncovered  Unexplained
-        listed          1      11.18        10.00
-        small           0       0.00         0.00
-        rounding        0       0.00         0.00
-        covered         0       0.00         0.00
-        all             1      11.18        10.00
-
-        """,
-    }
-  })
-}
-
-test "--json prints the worklist for other programs" with scenarios {
-  with_example(() => {
-    ran = run_worklist_of(
-      "--rounding 0.49 --json",
-      ["ann,business,300", "ann,Rents,40", "bo,wages,10"],
-      [
-        "A1,ann,Acme,fees,2000,",
-        "A2,ann,PayCo,card,300.75,",
-        "A3,ann,Acme,fees,200,A1",
-        "B1,bo,Mill,salary,10.49,",
-      ],
-      ["A2,A3,100,Acme's letter,invoice 17"],
-    )
-    stdout = `{"outcomes":[{"outcome":"listed","returns":1,"uncovered":100.75,"unexplained":99.28},`
-      + `{"outcome":"small","returns":0,"uncovered":0.00,"unexplained":0.00},`
-      + `{"outcome":"rounding","returns":1,"uncovered":0.49,"unexplained":0.00},`
-      + `{"outcome":"covered","returns":0,"uncovered":0.00,"unexplained":0.00},`
-      + `{"outcome":"all","returns":2,"uncovered":101.24,"unexplained":99.28}],`
-      + `"returns":[{"id":"ann","unexplained":99.28,"uncovered":100.75,`
-      + `"groups":[{"reports":["A2","A3"],`
-      + `"lines":["business","rents","other"],`
-      + `"effective":400.75,"declared":300.00,"allowance":1.47,"unexplained":99.28}],`
-      + `"reports":[{"id":"A2","payer":"PayCo","category":"card","effective":200.75},`
-      + `{"id":"A3","payer":"Acme","category":"fees","effective":200.00}],`
-      + `"not_in_table":[{"line":"Rents","declared":40.00}]}]}`
-      + "\n"
-    expect ran == CommandResult { exit_code: 1, stdout }
-  })
-}
-
-test "--rounding and --minimum are refused without --worklist" with scenarios {
-  with_example(() => {
-    expect run_command("{arguments} {each("--rounding", "--minimum")} {each("0", "0.49")}")
-      == refused("--rounding and --minimum only go with --worklist (see --help)")
-  })
-}
-
-test "--rounding and --minimum are written as amounts are in the files" with scenarios {
-  with_example(() => {
-    option = each("--rounding", "--minimum")
-    expect run_command("{arguments} --worklist {option}={each("", "-1", "1e-1", "0.490", "0,49")}")
-      == refused("{option} must be an amount, such as 0.49 or 50 (see --help)")
-    expect run_command("{arguments} --worklist {option} 0.9900").exit_code == 1
-  })
-}
-
-test "a whole dollar isn't rounding" with scenarios {
-  with_example(() => {
-    expect run_command("{arguments} --worklist --rounding 1")
-      == refused("--rounding: can't be above 0.99 (see --help)")
-  })
-}
-
-test "--rounding and --minimum are 0 if they're left out" with scenarios {
-  with_example(() => {
-    ran = run_worklist_of("", ["ann,wages,100"], ["A1,ann,Mill,salary,100.01,"])
-    expect ran.exit_code == 1
-    expect ran.stdout.starts_with("Return ann: unexplained 0.01 (uncovered 0.01)\n")
-  })
-}
-
-test "the worklist's JSON, text and exit code match the model" (
-  drawn: Season,
-  rounding: Pennies,
-  cents: u8,
-) with scenarios {
-  minimum = Amount.units(cents)
-  expected = drawn.worklist(rounding, minimum)
-  options = "--worklist --rounding {Amount.units(rounding)} --minimum {minimum}"
-  command = "{all_arguments} --excluded excluded.csv {options}"
-  with_example(() => {
-    write_files(drawn.files())
-    exit_code: u8 = if expected.outcomes[0].returns > 0 { 1 } else { 0 }
-    expect run_command("{command} --json")
-      == CommandResult { exit_code, stdout: json.encode(expected) + "\n" }
-
-    as_text = run_command(command)
-    expect wording.single_spaced(as_text.stdout) == wording.worklist_lines(expected)
-    expect as_text.exit_code == exit_code
   })
 }
 

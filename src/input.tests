@@ -1,4 +1,6 @@
-import ./samples { full_header, header }
+import server/scenarios { CommandResult }
+import ./main { refused, run_on }
+import ./samples { Files, full_header, header }
 
 const report_header = header(:reports) + "\n"
 
@@ -241,6 +243,24 @@ test "a file is refused at the first row with a line break in any cell" (
   }
 }
 
+test "ditto marks can't swallow a row, even in a column that's ignored" with scenarios {
+  message = "a cell can't hold a line break, so look for a stray quote"
+  in_payers = Files {
+    returns: ["ann,business,400", ""],
+    reports: ["A,ann,Acme,fees,100,", `B,ann,",fees,5000,`, `C,ann,",fees,300,`, ""],
+  }
+
+  expect run_on(in_payers) == refused("reports.csv:3: {message}")
+
+  in_notes = Files {
+    returns: ["ann,rents,50,checked", `ann,business,100,"`, `ann,other,400,"`, ""],
+    reports: ["A,ann,Acme,fees,500,", ""],
+    headers: [(:returns, "return,line,amount,note")],
+  }
+
+  expect run_on(in_notes) == refused("returns.csv:3: {message}")
+}
+
 // The other characters that end a line somewhere, and their names.
 const unseen_breaks: [(Str, Str)] = [
   ("\u{b}", "U+000B"),
@@ -293,6 +313,13 @@ test "a file is refused at the first row that ends in a line break that can't be
     == ends_oddly.find(true).map(at => break_refusal(file, at + 1, name))
 }
 
+test "a mainframe's line endings can't make every row vanish" with scenarios {
+  one_line = "{header(:reports)},note\u{85}A1,ann,Acme,fees,9000,,x\u{85}"
+  files = Files { returns: ["ann,business,0"], headers: [(:reports, one_line)] }
+  message = "a cell can't hold a line break, such as the U+0085 in this row"
+  expect run_on(files) == refused("reports.csv:1: {message}")
+}
+
 test "no other character is taken for a line break" {
   for code in 0..0x2100 {
     character = "{Char.of(u32(code)) else panic("it's below the surrogates")}"
@@ -341,6 +368,30 @@ test "a return, a category or a table's line is refused at its second spelling, 
   by_line = first_respelled(rows.map(row => row.1))
   expect refusal_of(:returns, returns)?.row == by_name
   expect refusal_of(:permitted, permitted)?.row == [by_name, by_line].filter_map(row => row).min()
+}
+
+test "a capital letter can't split a return in two" with scenarios {
+  files = Files {
+    returns: ["ann,business,5000", "Ann,other,4000"],
+    reports: ["A1,ann,Acme,fees,9000,"],
+  }
+
+  message = "the return Ann differs only in case from the earlier ann"
+  expect run_on(files) == refused("returns.csv:3: {message}")
+}
+
+test "a capital letter can't split a category or a line of the table in two" with scenarios {
+  (row, message) = each(
+    ("Fees,other", "the category Fees differs only in case from the earlier fees"),
+    ("card,Business", "the line Business differs only in case from the earlier business"),
+  )
+  files = Files {
+    permitted: ["fees,business", row],
+    returns: ["ann,business,5000", "ann,other,4000"],
+    reports: ["A1,ann,Acme,fees,9000,"],
+  }
+
+  expect run_on(files) == refused("permitted.csv:3: {message}")
 }
 
 test "declared lines and reports that differ only in case are different" {
@@ -405,4 +456,48 @@ test "a blank row isn't skipped in place of the header" {
     row: 1,
     message: "the header has no column called return",
   }
+}
+
+test "a spreadsheet's empty rows don't stop the batch" with scenarios {
+  files = Files {
+    permitted: ["fees,business", "fees,other", "card,business", ","],
+    returns: ["ann,other,500", ",,"],
+    reports: [
+      "A,ann,Acme,fees,500,",
+      ` , ,"",,,`,
+      "C,ann,PayCo,card,10000,",
+      "D,ann,Till,card,40,",
+      ",,",
+    ],
+    excluded: ["ann,C,10000.00,namesake", ",,,", ",D,,never paid"],
+    headers: [(:excluded, "Return,report,Amount,reason")],
+  }
+
+  expect run_on(files) == CommandResult {
+    stdout: """
+      Return ann: covered (effective 500.00, placed 500.00, uncovered 0.00)
+        Excluded     Amount  Reason
+        C         10,000.00  namesake
+        D             40.00  never paid
+
+        Report  Payer  Category  Effective  Placed on  Amount
+        A       Acme   fees         500.00  other      500.00
+
+        Line   Declared  Absorbed  Unused
+        other    500.00    500.00    0.00
+
+      1 return, 0 flagged (effective 500.00, placed 500.00, uncovered 0.00)
+
+      """,
+  }
+}
+
+test "an empty row still counts in the row numbers" with scenarios {
+  files = Files {
+    returns: ["ann,business,5000", ",,", "Ann,other,4000"],
+    reports: ["A1,ann,Acme,fees,9000,"],
+  }
+
+  message = "the return Ann differs only in case from the earlier ann"
+  expect run_on(files) == refused("returns.csv:4: {message}")
 }

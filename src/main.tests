@@ -1,9 +1,9 @@
 // Runs the real main on a simulated machine. These are the tests of the command as a whole. Those
 // of one subject are beside its module, as in exclusions.tests, and reach the command by `run_on`.
 import server/scenarios { CommandResult, run_command, start_command, write_file }
-import ./model { Cents, Event, LineSet }
+import ./models/wording
+import ./models/year as model { Cents, Event, LineSet }
 import ./samples { Files }
-import ./wording
 
 const example: [(Str, [u8])] = embed "../example/"
 const example_output: Str = embed "../test/example.out"

@@ -1,8 +1,8 @@
 import ./audit
 import ./input
-import ./model { LineSet }
+import ./models/season { Filer, Pennies, Season }
+import ./models/year { LineSet }
 import ./samples { Files }
-import ./season { Filer, Pennies, Season }
 
 fn assess_first(batch: input.Batch, rounding: Rounding) -> Assessment {
   assess(batch.office, batch.returns.value_at(0), audit.audit(batch).returns[0], rounding)

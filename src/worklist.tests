@@ -1,8 +1,8 @@
 import server/scenarios { CommandResult }
 import ./main { refused, run_on }
+import ./models/season { Filer, Pennies, Season }
+import ./models/wording
 import ./samples { Files, example_table }
-import ./season { Filer, Pennies, Season }
-import ./wording
 
 fn worklist_of(drawn: Season, rounding: Rounding, minimum: Amount) -> Worklist {
   draw_up(drawn.batch(), rounding, minimum)

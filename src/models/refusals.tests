@@ -1,8 +1,8 @@
 // Edits a valid batch at random, and compares what's refused with a model that's written from
 // NOTES.md. The model reads the cells itself, and shares no code with the program.
-import ./audit { audit }
-import ./refusal { InputFile }
-import ./samples { Files, full_header }
+import ../audit { audit }
+import ../refusal { InputFile }
+import ../samples { Files, full_header }
 
 // The rows of each file, in the order of InputFile.
 type Row = List<Text>

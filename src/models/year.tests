@@ -1,9 +1,9 @@
 // Compares a whole audit, from the CSV files on, with a model that's written from SPEC.md. The
 // model plays a year of events in order, and finds the shortfall by trying every set of lines.
-import ./audit
-import ./findings { Audit, ExcludedReport, Finding, Removal, ReplacedReport }
-import ./money { Amount }
-import ./samples { Files }
+import ../audit
+import ../findings { Audit, ExcludedReport, Finding, Removal, ReplacedReport }
+import ../money { Amount }
+import ../samples { Files }
 
 pub type Filer = Int where 0 <= it < 2
 pub type Category = Int where 0 <= it < 3

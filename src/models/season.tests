@@ -1,11 +1,11 @@
 // A drawn season of returns, and a model of its worklist that's written from README.md and
 // NOTES.md. It has no flow, and finds what's unexplained by trying every set of categories.
-import ./input { Batch }
-import ./model { Category, LineSet }
-import ./money { Amount }
-import ./samples { Files }
-import ./unexplained { Assessment, DeclaredLine, EffectiveReport, UnexplainedGroup }
-import ./worklist { Tally, Worklist }
+import ../input { Batch }
+import ../money { Amount }
+import ../samples { Files }
+import ../unexplained { Assessment, DeclaredLine, EffectiveReport, UnexplainedGroup }
+import ../worklist { Tally, Worklist }
+import ./year { Category, LineSet }
 
 // Amounts are a few dollars, so that an allowance often decides the outcome.
 pub type Dollars = Int where 0 <= it <= 3

@@ -1,9 +1,9 @@
 // What the text output should say of an audit or a worklist, word for word. It shares no
 // code with display.stet. The padding is left to test/example.out.
-import ./findings { Audit, Finding, Totals }
-import ./money { Amount }
-import ./unexplained { Assessment }
-import ./worklist { Worklist }
+import ../findings { Audit, Finding, Totals }
+import ../money { Amount }
+import ../unexplained { Assessment }
+import ../worklist { Worklist }
 
 // The lines that aren't blank, with one space between their words.
 pub fn single_spaced(text: Str) -> List<Text> {

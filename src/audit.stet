@@ -7,10 +7,10 @@ import ./findings {
   Shortfall, Totals,
 }
 import ./fit { Fit, best_fit, is_sound }
-import ./input { Batch, Duplicate, Exclusion, Report, Reports, Returns, is_keyed_by_id }
 import ./money { Amount, Money }
 import ./permitted { Table }
 import ./placement { Filing, Income, Placement, cents_absorbed, cents_placed }
+import ./records { Batch, Duplicate, Exclusion, Report, Reports, Returns, is_keyed_by_id }
 import ./refusal { Refusal }
 import ./rules
 import ./shortfall { Group, cents_reported, is_accurate }

@@ -1,5 +1,5 @@
 // A corrected report completely replaces its original, and may be corrected in its turn.
-import ./input { Reports }
+import ./records { Reports }
 
 pub spec fn is_corrected(reports: Reports, id: Str) -> Bool {
   any _, report in reports { report.corrects is some(original) and original == id }

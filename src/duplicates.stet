@@ -1,8 +1,8 @@
 // Removes documented double reporting. Reports that merely look alike are never merged.
-import ./input { Duplicate, Report, Reports, is_keyed_by_id }
 import ./keepers
 import ./links { has_circle }
 import ./money { Amount, show }
+import ./records { Duplicate, Report, Reports, is_keyed_by_id }
 
 pub spec fn cents_removed(duplicates: [Duplicate], id: Str) -> Int {
   duplicates.sum(duplicate => if duplicate.report == id { duplicate.amount.units } else { 0 })

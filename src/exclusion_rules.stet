@@ -5,8 +5,8 @@ import ./corrections { is_corrected }
 import ./duplicates { cents_removed }
 import ./exclusions { is_excluded }
 import ./findings { Audit, Finding }
-import ./input { Batch, is_keyed_by_id }
 import ./money { Amount }
+import ./records { Batch, is_keyed_by_id }
 import ./rules { can_be_audited, is_right_audit }
 import ./unexplained { Assessment }
 import ./worklist { Worklist }

@@ -1,6 +1,6 @@
 // A report that an examiner excludes counts for nothing.
-import ./input { Batch, Duplicate, Exclusion, Report, Reports }
 import ./money { show }
+import ./records { Batch, Duplicate, Exclusion, Report, Reports }
 
 pub spec fn is_excluded(exclusions: [Exclusion], id: Str) -> Bool {
   any exclusion in exclusions { exclusion.report == id }

@@ -1,7 +1,7 @@
 // A report has to keep enough for all the payments that are said to stay in it. In a file with no
 // payment column, a row's document stands for the name of its payment.
-import ./input { Duplicate }
 import ./money { Amount, show }
+import ./records { Duplicate }
 
 part proofs/keepers
 

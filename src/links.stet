@@ -2,7 +2,7 @@
 // column, rows with one document are taken to be about one payment, and may not link reports in a
 // circle, whichever way each row points.
 import graph { UnionFind }
-import ./input { Duplicate }
+import ./records { Duplicate }
 
 part proofs/links
 

@@ -10,6 +10,7 @@ import ./display
 import ./findings { Audit }
 import ./input
 import ./money { Amount }
+import ./records { Batch }
 import ./refusal { InputFile, Refusal }
 import ./worklist { Worklist }
 
@@ -62,8 +63,8 @@ fn Options.name_of(self, file: InputFile) -> Str {
   }
 }
 
-fn read_batch(options: Options) -> input.Batch {
-  input.Batch {
+fn read_batch(options: Options) -> Batch {
+  Batch {
     office: input.read_table(io.read_text(options.permitted.path())),
     returns: input.read_returns(io.read_text(options.returns.path())),
     reports: input.read_reports(io.read_text(options.reports.path())),

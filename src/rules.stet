@@ -3,10 +3,10 @@ import ./corrections { is_corrected }
 import ./duplicates { cents_left, cents_removed }
 import ./exclusions { is_excluded }
 import ./findings { Audit, ExcludedReport, Finding, PlacedReport, Shortfall }
-import ./input { Batch, Exclusion, Report, Reports }
 import ./money { Amount }
 import ./permitted { Table }
 import ./placement { Filing, Income, Share, is_permitted }
+import ./records { Batch, Exclusion, Report, Reports }
 import ./shortfall { cents_uncovered }
 
 // Each standing report has a return and a permitted line, and the total of those that aren't

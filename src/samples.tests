@@ -1,9 +1,10 @@
 // What the tests of several modules share. `Files` is the one way to set up a batch: `batch()`
 // reads it, and `run_on` in main.tests gives it to the command.
-import ./input { Batch }
+import ./input
 import ./money { Amount }
 import ./permitted { Table }
 import ./placement { Filing, Income }
+import ./records { Batch }
 import ./refusal { InputFile }
 
 // The rows of each file, below its header. An optional file that's none isn't given at all.

@@ -1,10 +1,10 @@
 import ./audit
-import ./input
 import ./models/season { Filer, Pennies, Season }
 import ./models/year { LineSet }
+import ./records { Batch }
 import ./samples { Files }
 
-fn assess_first(batch: input.Batch, rounding: Rounding) -> Assessment {
+fn assess_first(batch: Batch, rounding: Rounding) -> Assessment {
   assess(batch.office, batch.returns.value_at(0), audit.audit(batch).returns[0], rounding)
 }
 

@@ -2,8 +2,8 @@
 import json { Json }
 import ./allowance { Rounding }
 import ./audit { audit }
-import ./input { Batch, is_keyed_by_id }
 import ./money { Amount }
+import ./records { Batch, is_keyed_by_id }
 import ./unexplained { Assessment, assess }
 import ./worklist_rules {
   adds_up, is_right_assessment, is_right_summary, is_right_worklist, is_tally,

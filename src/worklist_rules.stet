@@ -1,10 +1,10 @@
 // The rules of NOTES.md, said of a worklist as it's printed. Nothing here is run.
 import ./allowance { is_permitted_with }
 import ./findings { Audit, Finding, PlacedReport }
-import ./input { Batch }
 import ./money { Amount }
 import ./permitted { Table }
 import ./placement { Filing, Income, Share }
+import ./records { Batch }
 import ./rules { cents_declared, cents_in_report }
 import ./shortfall { cents_uncovered }
 import ./unexplained { Assessment, UnexplainedGroup }

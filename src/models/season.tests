@@ -1,7 +1,7 @@
 // A drawn season of returns, and a model of its worklist that's written from README.md and
 // NOTES.md. It has no flow, and finds what's unexplained by trying every set of categories.
-import ../input { Batch }
 import ../money { Amount }
+import ../records { Batch }
 import ../samples { Files }
 import ../unexplained { Assessment, DeclaredLine, EffectiveReport, UnexplainedGroup }
 import ../worklist { Tally, Worklist }

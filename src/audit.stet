@@ -57,7 +57,7 @@ pub fn audit(batch: Batch) -> Audit {
   excluded = excluded_ids(batch, standing)
   var cases = case_files(batch, standing, amounts, excluded)
   note_replaced(edit cases, batch.reports)
-  note_removed(edit cases, standing, batch.duplicates)
+  note_removed(edit cases, standing, batch.duplicates.rows)
   note_excluded(edit cases, batch.reports, batch.exclusions)
 
   findings = cases.map((id, case) => audit_return(batch.office, id, case))

@@ -60,6 +60,23 @@ test "a row that contradicts the reports or an earlier row is refused" {
   }
 }
 
+test "a repeated payment is only refused if no earlier row or other rule of its own row is broken" {
+  (rows, message) = each(
+    ("A,B,1,letter C,C,1,letter A,C,1,letter", "C can't repeat itself"),
+    ("A,B,1,letter A,B,1,letter", "A and B already have a row"),
+    ("A,B,1,letter,p C,C,1,letter,q A,B,1,letter,p", "C can't repeat itself"),
+    (
+      "A,B,1,letter,p A,C,1,letter,p",
+      "the payment p already stays in B, and all its rows need the same also_in",
+    ),
+  )
+  expect amounts_after(rows.words().map(one => Text(one))) fails Refusal {
+    file: :duplicates,
+    row: 3,
+    message,
+  }
+}
+
 test "a payment that was reported twice has the lines of the report that keeps it" {
   var files = Files {
     returns: ["ann,business,30", "ann,other,70"],

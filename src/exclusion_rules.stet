@@ -76,18 +76,19 @@ pub proof fn loses_no_payment(batch: Batch) {
   }
 
   prove if audit(batch) returns _ {
-    every row in batch.duplicates {
+    every row in batch.duplicates.rows {
       batch.reports.get(row.report) is some(repeat)
         and batch.reports.get(row.also_in) is some(keeper)
         and repeat.return_id == keeper.return_id
         and not is_corrected(batch.reports, row.also_in)
-        and keeper.amount.units - cents_removed(batch.duplicates, row.also_in) >= row.amount.units
+        and keeper.amount.units - cents_removed(batch.duplicates.rows, row.also_in)
+          >= row.amount.units
     }
   }
 }
 
 spec fn keeps_its_payments(batch: Batch, finding: Finding) -> Bool {
-  every row in batch.duplicates {
+  every row in batch.duplicates.rows {
     if row.amount > 0 and any report in finding.reports { report.id == row.report } {
       any keeper in finding.reports { keeper.id == row.also_in and keeper.effective >= row.amount }
     }

@@ -15,7 +15,7 @@ pub spec fn are_valid(batch: Batch, standing: Reports) -> Bool {
       and (exclusion.return_id is none or exclusion.return_id == filed.return_id)
       and not is_excluded(batch.exclusions[..at], exclusion.report)
   })
-    and every duplicate in batch.duplicates {
+    and every duplicate in batch.duplicates.rows {
       if duplicate.amount > 0 and not is_excluded(batch.exclusions, duplicate.report) {
         not is_excluded(batch.exclusions, duplicate.also_in)
       }
@@ -40,7 +40,7 @@ pub fn excluded_ids(batch: Batch, standing: Reports) -> Set<Text> {
     if not excluded.add(id) { fail exclusion.refusal("{id} is already excluded") }
   }
 
-  check_keepers(batch.duplicates, excluded)
+  check_keepers(batch.duplicates.rows, excluded)
   excluded
 }
 

@@ -1,6 +1,6 @@
 // Reads each of the office's CSV files into its records.
 import ./permitted { Table }
-import ./records { Duplicate, Exclusion, Report, Reports, Returns, is_keyed_by_id }
+import ./records { Duplicate, Duplicates, Exclusion, Report, Reports, Returns, is_keyed_by_id }
 import ./sheet { Sheet, Spellings }
 
 pub fn read_table(text: Str) -> Table {
@@ -59,22 +59,23 @@ pub fn read_reports(text: Str) -> Reports {
   reports
 }
 
-pub fn read_duplicates(text: Str) -> List<Duplicate> {
-  var duplicates = List<Duplicate>(), sheet = Sheet(:duplicates, text)
+pub fn read_duplicates(text: Str) -> Duplicates {
+  var rows = List<Duplicate>(), sheet = Sheet(:duplicates, text)
   [report, also_in, amount, document] = sheet.columns(["report", "also_in", "amount", "document"])
-  payment = sheet.optional_column("payment")
+  named = sheet.optional_column("payment")
+  payment = named else document
   while sheet.next() {
-    duplicates.push(Duplicate {
+    rows.push(Duplicate {
       row: sheet.row(),
       report: sheet.name(report),
       also_in: sheet.name(also_in),
       amount: sheet.amount(amount),
       document: sheet.name(document),
-      payment: if payment is some(column) { sheet.name(column) } else { none },
+      payment: sheet.name(payment),
     })
   }
 
-  duplicates
+  Duplicates { names_payments: named is not none, rows }
 }
 
 pub fn read_exclusions(text: Str) -> List<Exclusion> {

@@ -77,9 +77,11 @@ test "double reporting needs its document" {
 
 const payment_header = "report,also_in,amount,document, Payment"
 
-test "a row names its payment just if the file has that column" {
-  expect read_duplicates("{payment_header}\nA,B,5,letter, Invoice 1 ")[0].payment == "Invoice 1"
-  expect read_duplicates("report,also_in,amount,document\nA,B,5,letter")[0].payment is none
+test "a row's payment is named if the file has that column, and is otherwise its document" {
+  named = read_duplicates("{payment_header}\nA,B,5,letter, Invoice 1 ")
+  expect named.names_payments and named.rows[0].payment == "Invoice 1"
+  unnamed = read_duplicates("report,also_in,amount,document\nA,B,5,letter")
+  expect not unnamed.names_payments and unnamed.rows[0].payment == "letter"
 }
 
 test "with a payment column, every row needs both its payment and its document" {

@@ -1,7 +1,6 @@
-// A report has to keep enough for all the payments that are said to stay in it. In a file with no
-// payment column, a row's document stands for the name of its payment.
+// A report has to keep enough for all the payments that are said to stay in it.
 import ./money { Amount, show }
-import ./records { Duplicate }
+import ./records { Duplicate, Duplicates }
 
 part proofs/keepers
 
@@ -9,16 +8,12 @@ part proofs/keepers
 pub spec fn cents_paid(rows: [Duplicate], id: Str, name: Str) -> Int {
   claim result >= 0
   claim every row in rows {
-    if row.also_in == id and (row.payment else row.document) == name { row.amount.units <= result }
+    if row.also_in == id and row.payment == name { row.amount.units <= result }
   }
 
   last = rows.last() else return 0
   before = cents_paid(rows[..rows.size - 1], id, name)
-  if last.also_in == id and (last.payment else last.document) == name {
-    max(before, last.amount.units)
-  } else {
-    before
-  }
+  if last.also_in == id and last.payment == name { max(before, last.amount.units) } else { before }
 }
 
 // No cent of the report has to stand for two payments.
@@ -40,8 +35,9 @@ pub spec fn cents_held(rows: [Duplicate], id: Str) -> Int {
 
   last = rows.last() else return 0
   earlier = rows[..rows.size - 1]
-  last_name = last.payment else last.document
-  cents_held(earlier, id) + cents_paid(rows, id, last_name) - cents_paid(earlier, id, last_name)
+  cents_held(earlier, id)
+    + cents_paid(rows, id, last.payment)
+    - cents_paid(earlier, id, last.payment)
 }
 
 pub proof fn held_is_enough(rows: [Duplicate], id: Str) {
@@ -57,10 +53,13 @@ pub proof fn held_is_enough(rows: [Duplicate], id: Str) {
 }
 
 // `kept` has what's left of each report after every removal.
-pub fn check_room(rows: [Duplicate], kept: Map<Text, Amount>) {
-  proved require every row in rows { kept.has(row.also_in) }
-  claim succeeds == every row in rows { cents_held(rows, row.also_in) <= kept[row.also_in].units }
+pub fn check_room(duplicates: Duplicates, kept: Map<Text, Amount>) {
+  proved require every row in duplicates.rows { kept.has(row.also_in) }
+  claim succeeds == every row in duplicates.rows {
+    cents_held(duplicates.rows, row.also_in) <= kept[row.also_in].units
+  }
 
+  rows = duplicates.rows
   var held = Map<Text, Amount>(), payments = Map<(Text, Text), Amount>()
   for at, row in rows {
     invariant every id: Text { (held.get(id) else 0).units == cents_held(rows[..at], id) }
@@ -74,20 +73,23 @@ pub fn check_room(rows: [Duplicate], kept: Map<Text, Amount>) {
 
     proof held_only_grows(rows, at + 1, row.also_in)
     edit total = held.get_or_insert(row.also_in, 0)
-    edit payment = payments.get_or_insert((row.also_in, row.payment else row.document), 0)
+    edit payment = payments.get_or_insert((row.also_in, row.payment), 0)
     if row.amount <= payment { continue }
 
     left = kept[row.also_in]
     more = row.amount - payment
-    if more > left - total { fail row.refusal(no_room_message(row, left)) }
+    if more > left - total {
+      fail row.refusal(no_room_message(row, left, duplicates.names_payments))
+    }
+
     total += more
     payment = row.amount
   }
 }
 
-fn no_room_message(row: Duplicate, left: Amount) -> Text {
+fn no_room_message(row: Duplicate, left: Amount, is_named: Bool) -> Text {
   message = "{row.also_in} keeps only {show(left)}, so it can't hold this payment"
   if row.amount > left { return message }
-  if row.payment is not none { return "{message} and the others that stay in it" }
+  if is_named { return "{message} and the others that stay in it" }
   "{message} and those of other documents. Rows about one payment need the same document"
 }

@@ -10,7 +10,7 @@ import ./display
 import ./findings { Audit }
 import ./input
 import ./money { Amount }
-import ./records { Batch }
+import ./records { Batch, Duplicates }
 import ./refusal { InputFile, Refusal }
 import ./worklist { Worklist }
 
@@ -71,7 +71,7 @@ fn read_batch(options: Options) -> Batch {
     duplicates: if options.duplicates is some(file) {
       input.read_duplicates(io.read_text(file.path()))
     } else {
-      []
+      Duplicates { names_payments: false, rows: [] }
     },
     exclusions: if options.excluded is some(file) {
       input.read_exclusions(io.read_text(file.path()))

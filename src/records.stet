@@ -8,7 +8,7 @@ pub data Batch {
   office: Table,
   returns: Returns,
   reports: Reports,
-  duplicates: List<Duplicate>,
+  duplicates: Duplicates,
   exclusions: List<Exclusion> = [],
 }
 
@@ -37,15 +37,20 @@ pub fn Report.refusal(self, message: Str) -> Refusal {
   Refusal { file: :reports, row: @row, message }
 }
 
-// Documented double reporting: `amount` of `report` is a payment that's also in `also_in`, where it
-// stays. `payment` is its name within the return, or none if the file has no such column.
+// Documented double reporting. A file either names each row's payment, or has no such column, and
+// then each document stands for one payment.
+pub data Duplicates { names_payments: Bool, rows: List<Duplicate> }
+  where names_payments or every row in rows { row.payment == row.document }
+
+// `amount` of `report` is a payment that's also in `also_in`, where it stays. `payment` says which
+// of the return's payments that is.
 pub data Duplicate {
   row: Int,
   report: Text,
   also_in: Text,
   amount: Amount,
   document: Text,
-  payment: Text?,
+  payment: Text,
 }
 
 pub fn Duplicate.refusal(self, message: Str) -> Refusal {

@@ -16,7 +16,11 @@ pub spec fn can_be_audited(batch: Batch, standing: Reports) -> Bool {
     and exclusions.are_valid(batch, standing)
     and (every _, report in standing { has_return_and_line(batch, report) })
     and standing.keys().sum(id => {
-      if is_excluded(batch.exclusions, id) { 0 } else { cents_left(standing, batch.duplicates, id) }
+      if is_excluded(batch.exclusions, id) {
+        0
+      } else {
+        cents_left(standing, batch.duplicates.rows, id)
+      }
     }) <= Int.max_value()
 }
 
@@ -55,7 +59,7 @@ pub spec fn lists_effective_reports(batch: Batch, finding: Finding) -> Bool {
         and report.payer == filed.payer
         and report.category == filed.category
         and report.effective.units
-          == filed.amount.units - cents_removed(batch.duplicates, report.id)
+          == filed.amount.units - cents_removed(batch.duplicates.rows, report.id)
     })
     and every id, filed in batch.reports {
       if filed.return_id == finding.id and not is_corrected(batch.reports, id) {

@@ -290,7 +290,7 @@ fn contents_of(file: InputFile, rows: [List<Text>]) -> Text {
     :permitted => "{read_table(text).lines_for("fees")}"
     :returns => "{read_returns(text)}"
     :reports => "{read_reports(text).map((id, report) => (id, report.row))}"
-    :duplicates => "{read_duplicates(text).map(row => (row.report, row.row))}"
+    :duplicates => "{read_duplicates(text).rows.map(row => (row.report, row.row))}"
     :excluded => "{read_exclusions(text).map(row => (row.report, row.row))}"
   }
 }

@@ -141,7 +141,7 @@ proof fn rows_are_effective(
 
   require every id, report in standing {
     amounts.get(id) is some(left)
-      and left.units == report.amount.units - cents_removed(batch.duplicates, id)
+      and left.units == report.amount.units - cents_removed(batch.duplicates.rows, id)
   }
 
   require every id: Text { excluded.has(id) == is_excluded(batch.exclusions, id) }

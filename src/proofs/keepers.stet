@@ -23,10 +23,9 @@ proof fn last_row_adds_once(rows: [Duplicate], id: Str, names: [Text]) {
 
   spec earlier = rows[..rows.size - 1]
   spec last = rows[rows.size - 1]
-  spec last_name = last.payment else last.document
   claim names.sum(name => cents_paid(rows, id, name))
     == names.sum(name => cents_paid(earlier, id, name))
-      + if names.has(last_name) { cents_held(rows, id) - cents_held(earlier, id) } else { 0 }
+      + if names.has(last.payment) { cents_held(rows, id) - cents_held(earlier, id) } else { 0 }
 
   if names.size > 0 { last_row_adds_once(rows, id, names[..names.size - 1]) }
 }

@@ -1,29 +1,12 @@
 // The room that a line is allowed for what rounding may have taken off it.
 import ./money { Amount }
 import ./permitted { Table }
-import ./placement { Filing, Share, cents_absorbed, cents_placed, is_permitted }
+import ./placement { Filing, Share, cents_absorbed, cents_placed, is_permitted, is_permitted_with }
 
 part proofs/allowance
 
 // How much rounding may have taken off one line.
 pub type Rounding = Amount where it <= 0.99
-
-// A permitted placement, if each line could take `allowance` cents on top of what's declared.
-pub spec fn is_permitted_with(
-  office: Table,
-  filing: Filing,
-  allowance: Int,
-  shares: [Share],
-) -> Bool {
-  (every share in shares {
-    share.report < filing.reports.size
-      and office.lines_for(filing.reports[share.report].category).has(share.line)
-  })
-    and (every at, report in filing.reports { cents_placed(shares, at) <= report.amount.units })
-    and (every line: Text {
-      cents_absorbed(shares, line) <= filing.declared_on(line).units + allowance
-    })
-}
 
 // What each line of the table is allowed on this return. One amount with cents, on any line, shows
 // that the filer didn't round.

@@ -6,14 +6,14 @@ import ./findings {
   Audit, ExcludedReport, FilledLine, Finding, PlacedReport, Portion, Removal, ReplacedReport,
   Shortfall, Totals,
 }
-import ./fit { Fit, best_fit, is_sound }
+import ./fit { best_fit }
 import ./money { Amount, Money }
 import ./permitted { Table }
 import ./placement { Filing, Income, Placement, cents_absorbed, cents_placed }
+import ./proofs/groups { named_groups_are_true }
 import ./records { Batch, Duplicate, Exclusion, Report, Reports, Returns, is_keyed_by_id }
 import ./refusal { Refusal }
 import ./rules
-import ./shortfall { Group, cents_reported, is_accurate }
 
 part proofs/audit
 
@@ -259,10 +259,11 @@ fn audit_return(office: Table, id: Str, case: CaseFile) -> Finding {
     shortfalls,
   }
 
+  spec groups = rules.groups_of(finding)
   prove if case.reports.all_distinct(report => report.id) {
-    rules.has_true_shortfalls(office, case.declared, finding)
+    rules.are_true_groups(office, case.declared, 0, finding.reports, groups, best.uncovered)
   } by {
-    named_groups_are_true(office, filing, best, finding)
+    named_groups_are_true(office, filing, 0, filing, finding.reports, best, groups)
   }
 
   finding

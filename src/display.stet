@@ -2,10 +2,9 @@
 import printf
 import unicode { Align }
 import ./findings {
-  Audit, ExcludedReport, FilledLine, Finding, PlacedReport, Removal, ReplacedReport, Shortfall,
-  Totals,
+  Audit, ExcludedReport, FilledLine, Finding, PlacedReport, Removal, ReplacedReport, Totals,
 }
-import ./money { show }
+import ./money { Amount, show }
 import ./unexplained { Assessment, DeclaredLine, EffectiveReport, UnexplainedGroup }
 import ./worklist { Tally }
 
@@ -14,7 +13,10 @@ pub fn finding_text(finding: Finding) -> Text {
   verdict = if finding.is_flagged() { "SHORTFALL" } else { "covered" }
   heading = sentence("Return {finding.id}: {verdict} ({totals_text(finding.totals)})")
 
-  var sections = finding.shortfalls.map(shortfall => shortfall_text(shortfall))
+  var sections = finding.shortfalls.map(group => {
+    group_text(group.reports, group.lines, group.effective, group.declared, group.excess)
+  })
+
   if not finding.replaced.is_empty() { sections.push(replaced_table(finding.replaced)) }
   if not finding.removed.is_empty() { sections.push(removed_table(finding.removed)) }
   if not finding.excluded.is_empty() { sections.push(excluded_table(finding.excluded)) }
@@ -33,15 +35,23 @@ fn totals_text(totals: Totals) -> Text {
   "effective {show(totals.effective)}, placed {show(totals.placed)}, uncovered {show(totals.uncovered)}"
 }
 
-fn shortfall_text(shortfall: Shortfall) -> Text {
-  reports = shortfall.reports.join(", ")
-  lines = shortfall.lines.join(", ")
-  rows: List<List<Text>> = [
-    ["Reported", show(shortfall.effective), "in {reports}"],
-    ["Declared", show(shortfall.declared), "on every line available: {lines}"],
-    ["Shortfall", show(shortfall.excess), "which no permitted placement removes"],
+// A group of the findings has no allowance, and one of the worklist has.
+fn group_text(
+  reports: [Text],
+  lines: [Text],
+  effective: Amount,
+  declared: Amount,
+  excess: Amount,
+  allowance: Amount? = none,
+) -> Text {
+  var rows: List<List<Text>> = [
+    ["Reported", show(effective), "in {reports.join(", ")}"],
+    ["Declared", show(declared), "on every line available: {lines.join(", ")}"],
   ]
 
+  if allowance is some(amount) { rows.push(["Allowance", show(amount), "for rounding"]) }
+  label = if allowance is none { "Shortfall" } else { "Unexplained" }
+  rows.push([label, show(excess), "which no permitted placement removes"])
   unicode.format_table(rows, [:left, :right])
 }
 
@@ -103,7 +113,11 @@ fn lines_table(lines: [FilledLine]) -> Text {
 pub fn listed_text(listed: Assessment) -> Text {
   amounts = "unexplained {show(listed.unexplained)} (uncovered {show(listed.uncovered)})"
 
-  var sections = listed.groups.map(group => group_text(group))
+  var sections = listed.groups.map(group => {
+    UnexplainedGroup { reports, lines, effective, declared, allowance, unexplained } = group
+    group_text(reports, lines, effective, declared, unexplained, allowance)
+  })
+
   sections.push(effective_table(listed.reports))
   if not listed.not_in_table.is_empty() { sections.push(unknown_lines_table(listed.not_in_table)) }
 
@@ -117,19 +131,6 @@ pub fn outcomes_table(outcomes: [Tally]) -> Text {
   }
 
   unicode.format_table(rows, [:left, :right, :right, :right])
-}
-
-fn group_text(group: UnexplainedGroup) -> Text {
-  reports = group.reports.join(", ")
-  lines = group.lines.join(", ")
-  rows: List<List<Text>> = [
-    ["Reported", show(group.effective), "in {reports}"],
-    ["Declared", show(group.declared), "on every line available: {lines}"],
-    ["Allowance", show(group.allowance), "for rounding"],
-    ["Unexplained", show(group.unexplained), "which no permitted placement removes"],
-  ]
-
-  unicode.format_table(rows, [:left, :right])
 }
 
 fn effective_table(reports: [EffectiveReport]) -> Text {

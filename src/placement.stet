@@ -22,16 +22,27 @@ pub spec fn cents_absorbed(shares: [Share], line: Str) -> Int {
   shares.sum(share => if share.line == line { share.amount.units } else { 0 })
 }
 
-// The definition of a permitted placement. It may leave money uncovered.
-pub spec fn is_permitted(office: Table, filing: Filing, shares: [Share]) -> Bool {
+// The definition of a permitted placement. It may leave money uncovered. For the worklist, each
+// line can take `allowance` cents on top of what's declared.
+pub spec fn is_permitted_with(
+  office: Table,
+  filing: Filing,
+  allowance: Int,
+  shares: [Share],
+) -> Bool {
   (every share in shares {
     share.report < filing.reports.size
       and office.lines_for(filing.reports[share.report].category).has(share.line)
   })
     and (every at, report in filing.reports { cents_placed(shares, at) <= report.amount.units })
     and (every line: Text {
-      cents_absorbed(shares, line) <= filing.declared_on(line).units
+      cents_absorbed(shares, line) <= filing.declared_on(line).units + allowance
     })
+}
+
+// The same with no allowance, as in the findings.
+pub spec fn is_permitted(office: Table, filing: Filing, shares: [Share]) -> Bool {
+  is_permitted_with(office, filing, 0, shares)
 }
 
 // Shares, with what they leave of each report and of each declared line.

@@ -2,12 +2,13 @@
 import ./corrections { is_corrected }
 import ./duplicates { cents_left, cents_removed }
 import ./exclusions { is_excluded }
-import ./findings { Audit, ExcludedReport, Finding, PlacedReport, Shortfall }
+import ./findings { Audit, ExcludedReport, Finding, PlacedReport }
 import ./money { Amount }
 import ./permitted { Table }
 import ./placement { Filing, Income, Share, is_permitted }
 import ./records { Batch, Exclusion, Report, Reports }
 import ./shortfall { cents_uncovered }
+import ./unexplained { UnexplainedGroup }
 
 // Each standing report has a return and a permitted line, and the total of those that aren't
 // excluded can be counted.
@@ -88,7 +89,14 @@ pub spec fn is_right(office: Table, declared: Map<Text, Amount>, finding: Findin
     and respects_lines(office, declared, finding)
     and shows_lines(office, declared, finding)
     and is_best(office, declared, finding)
-    and has_true_shortfalls(office, declared, finding)
+    and are_true_groups(
+      office,
+      declared,
+      0,
+      finding.reports,
+      groups_of(finding),
+      finding.totals.uncovered,
+    )
 }
 
 // Rule 1.
@@ -155,45 +163,61 @@ pub spec fn is_best(office: Table, declared: Map<Text, Amount>, finding: Finding
   }
 }
 
-// Rule 4. The shortfalls share no report or line, and add up to what's uncovered.
-pub spec fn has_true_shortfalls(
+// Rule 4, for both the findings and the worklist. The groups add up to `total`, and share no report
+// or line, so no cent or allowance is counted twice.
+pub spec fn are_true_groups(
   office: Table,
   declared: Map<Text, Amount>,
-  finding: Finding,
+  allowance: Int,
+  reports: [PlacedReport],
+  groups: [UnexplainedGroup],
+  total: Amount,
 ) -> Bool {
-  shortfalls = finding.shortfalls
-  (every shortfall in shortfalls {
-    is_true_shortfall(office, declared, finding.reports, shortfall)
-  })
-    and shortfalls.sum(shortfall => shortfall.excess.units) == finding.totals.uncovered.units
-    and every j in 0..shortfalls.size {
+  (every group in groups { is_true_group(office, declared, allowance, reports, group) })
+    and groups.sum(group => group.unexplained.units) == total.units
+    and every j in 0..groups.size {
       every i in 0..j {
-        (every id in shortfalls[i].reports { not shortfalls[j].reports.has(id) })
-          and every line in shortfalls[i].lines { not shortfalls[j].lines.has(line) }
+        (every id in groups[i].reports { not groups[j].reports.has(id) })
+          and every line in groups[i].lines { not groups[j].lines.has(line) }
       }
     }
 }
 
-pub spec fn is_true_shortfall(
+// A shortfall is a group that has no allowance.
+pub spec fn groups_of(finding: Finding) -> [UnexplainedGroup] {
+  finding.shortfalls.map(shortfall => UnexplainedGroup {
+    reports: shortfall.reports,
+    lines: shortfall.lines,
+    effective: shortfall.effective,
+    declared: shortfall.declared,
+    allowance: 0,
+    unexplained: shortfall.excess,
+  })
+}
+
+pub spec fn is_true_group(
   office: Table,
   declared: Map<Text, Amount>,
+  allowance: Int,
   reports: [PlacedReport],
-  shortfall: Shortfall,
+  group: UnexplainedGroup,
 ) -> Bool {
-  shortfall.reports.all_distinct(id => id)
-    and (every id in shortfall.reports {
+  group.reports.all_distinct(id => id)
+    and (every id in group.reports {
       any report in reports { report.id == id }
     })
-    and shortfall.lines.all_distinct(line => line)
+    and group.lines.all_distinct(line => line)
     and (every line: Text {
-      shortfall.lines.has(line) == any report in reports {
-        shortfall.reports.has(report.id) and office.lines_for(report.category).has(line)
+      group.lines.has(line) == any report in reports {
+        group.reports.has(report.id) and office.lines_for(report.category).has(line)
       }
     })
-    and shortfall.effective.units == shortfall.reports.sum(id => cents_in_report(reports, id))
-    and shortfall.declared.units == shortfall.lines.sum(line => cents_declared(declared, line))
-    and shortfall.excess.units == shortfall.effective.units - shortfall.declared.units
-    and shortfall.excess > 0
+    and group.effective.units == group.reports.sum(id => cents_in_report(reports, id))
+    and group.declared.units == group.lines.sum(line => cents_declared(declared, line))
+    and group.allowance.units == allowance * group.lines.size
+    and group.unexplained.units
+      == group.effective.units - group.declared.units - group.allowance.units
+    and group.unexplained > 0
 }
 
 pub spec fn cents_in_report(reports: [PlacedReport], id: Str) -> Int {

@@ -1,14 +1,13 @@
 // What's left of one return's shortfall once rounding is set aside, and the evidence for it.
-import ./allowance {
-  Rounding, allowance_for, has_allowances, is_permitted_with, same_placements, with_allowances,
-}
+import ./allowance { Rounding, allowance_for, has_allowances, same_placements, with_allowances }
 import ./findings { Finding, PlacedReport }
 import ./fit { Fit, best_fit, is_sound }
 import ./money { Amount }
 import ./permitted { Table }
-import ./placement { Filing, Income, Share, is_permitted }
+import ./placement { Filing, Income, Share, is_permitted, is_permitted_with }
+import ./proofs/groups { named_groups_are_true }
 import ./rules
-import ./shortfall { Group, cents_uncovered, is_accurate }
+import ./shortfall { cents_uncovered }
 import ./worklist_rules
 
 part proofs/unexplained
@@ -97,8 +96,8 @@ pub fn assess(
     best_is_least(office, filing, allowance.units, eased, best)
   }
 
-  prove worklist_rules.has_true_groups(
-    office, declared, allowance.units, finding.reports, groups,
+  prove rules.are_true_groups(
+    office, declared, allowance.units, finding.reports, groups, best.uncovered,
   ) by {
     named_groups_are_true(office, filing, allowance.units, eased, finding.reports, best, groups)
   }

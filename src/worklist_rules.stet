@@ -1,13 +1,12 @@
 // The rules of NOTES.md, said of a worklist as it's printed. Nothing here is run.
-import ./allowance { is_permitted_with }
-import ./findings { Audit, Finding, PlacedReport }
+import ./findings { Audit, Finding }
 import ./money { Amount }
 import ./permitted { Table }
-import ./placement { Filing, Income, Share }
+import ./placement { Filing, Income, Share, is_permitted_with }
 import ./records { Batch }
-import ./rules { cents_declared, cents_in_report }
+import ./rules { are_true_groups }
 import ./shortfall { cents_uncovered }
-import ./unexplained { Assessment, UnexplainedGroup }
+import ./unexplained { Assessment }
 import ./worklist { Tally, Worklist }
 
 // `audit` has the batch's findings. The list and the summary come from one right assessment of each
@@ -135,8 +134,9 @@ pub spec fn is_right_assessment(
     } else {
       is_least_left(office, filing, allowance, assessment.unexplained.units)
     })
-    and has_true_groups(office, declared, allowance, finding.reports, assessment.groups)
-    and assessment.groups.sum(group => group.unexplained.units) == assessment.unexplained.units
+    and are_true_groups(
+      office, declared, allowance, finding.reports, assessment.groups, assessment.unexplained,
+    )
 }
 
 // With the allowances, some permitted placement leaves just these cents, and none leaves fewer.
@@ -149,46 +149,4 @@ pub spec fn is_least_left(office: Table, filing: Filing, allowance: Int, cents: 
         cents <= cents_uncovered(filing, other)
       }
     }
-}
-
-// Rule 4. The groups share no report or line, so no allowance or cent is counted twice.
-pub spec fn has_true_groups(
-  office: Table,
-  declared: Map<Text, Amount>,
-  allowance: Int,
-  reports: [PlacedReport],
-  groups: [UnexplainedGroup],
-) -> Bool {
-  (every group in groups { is_true_group(office, declared, allowance, reports, group) })
-    and every j in 0..groups.size {
-      every i in 0..j {
-        (every id in groups[i].reports { not groups[j].reports.has(id) })
-          and every line in groups[i].lines { not groups[j].lines.has(line) }
-      }
-    }
-}
-
-pub spec fn is_true_group(
-  office: Table,
-  declared: Map<Text, Amount>,
-  allowance: Int,
-  reports: [PlacedReport],
-  group: UnexplainedGroup,
-) -> Bool {
-  group.reports.all_distinct(id => id)
-    and (every id in group.reports {
-      any report in reports { report.id == id }
-    })
-    and group.lines.all_distinct(line => line)
-    and (every line: Text {
-      group.lines.has(line) == any report in reports {
-        group.reports.has(report.id) and office.lines_for(report.category).has(line)
-      }
-    })
-    and group.effective.units == group.reports.sum(id => cents_in_report(reports, id))
-    and group.declared.units == group.lines.sum(line => cents_declared(declared, line))
-    and group.allowance.units == allowance * group.lines.size
-    and group.unexplained.units
-      == group.effective.units - group.declared.units - group.allowance.units
-    and group.unexplained > 0
 }

@@ -1,5 +1,4 @@
-// The terms and lemmas that carry a batch's reports through the case files to the findings, and
-// what's known of a Fit, whose reports are indexes, over to a Finding, whose reports have ids.
+// The terms and lemmas that carry a batch's reports through the case files to the findings.
 part of audit
 
 spec fn holds_reports_of(
@@ -66,61 +65,6 @@ spec fn is_row_for(report: Report, row: PlacedReport) -> Bool {
     and row.payer == report.payer
     and row.category == report.category
     and row.effective == report.amount
-}
-
-spec fn are_rows_of(filing: Filing, rows: [PlacedReport]) -> Bool {
-  rows.size == filing.reports.size and rows.all_distinct(row => row.id) and every at, row in rows {
-    row.category == filing.reports[at].category and row.effective == filing.reports[at].amount
-  }
-}
-
-spec fn names_group(rows: [PlacedReport], group: Group, named: Shortfall) -> Bool {
-  named.reports.size == group.reports.size
-    and (every at, report in group.reports {
-      report < rows.size and named.reports[at] == rows[report].id
-    })
-    and named.lines == group.lines
-    and named.effective == group.reported
-    and named.declared == group.declared
-    and named.excess.units == group.reported.units - group.declared.units
-}
-
-proof fn named_group_is_true(
-  office: Table,
-  filing: Filing,
-  rows: [PlacedReport],
-  group: Group,
-  named: Shortfall,
-) {
-  require are_rows_of(filing, rows), names_group(rows, group, named)
-  require is_accurate(office, filing, group), group.reported > group.declared
-  claim rules.is_true_shortfall(office, filing.declared, rows, named)
-
-  prove every at, row in rows {
-    rules.cents_in_report(rows, row.id) == cents_reported(filing, at)
-  }
-
-  prove named.reports == group.reports.map(at => rows[at].id)
-  prove every at, row in rows { named.reports.has(row.id) == group.reports.has(at) }
-  prove named.reports.all_distinct(id => id)
-  prove named.effective.units == named.reports.sum(id => rules.cents_in_report(rows, id))
-  prove named.declared.units == named.lines.sum(line => rules.cents_declared(filing.declared, line))
-}
-
-proof fn named_groups_are_true(office: Table, filing: Filing, fit: Fit, finding: Finding) {
-  require is_sound(office, filing, fit), are_rows_of(filing, finding.reports)
-  require finding.totals.uncovered == fit.uncovered, finding.shortfalls.size == fit.shortfalls.size
-  require every at, group in fit.shortfalls {
-    names_group(finding.reports, group, finding.shortfalls[at])
-  }
-
-  claim rules.has_true_shortfalls(office, filing.declared, finding)
-
-  prove every at, named in finding.shortfalls {
-    rules.is_true_shortfall(office, filing.declared, finding.reports, named)
-  } by {
-    named_group_is_true(office, filing, finding.reports, fit.shortfalls[at], named)
-  }
 }
 
 proof fn rows_are_effective(

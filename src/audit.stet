@@ -1,47 +1,34 @@
 // Audits every return in a batch.
+import ./by_return { counted_reports }
 import ./corrections { is_corrected }
-import ./duplicates { cents_removed, effective_amounts }
+import ./duplicates { effective_amounts, has_what_is_left }
 import ./exclusions { excluded_ids, is_excluded }
-import ./findings {
-  Audit, ExcludedReport, FilledLine, Finding, PlacedReport, Portion, Removal, ReplacedReport,
-  Shortfall, Totals,
-}
+import ./findings { Audit, FilledLine, Finding, PlacedReport, Portion, Shortfall, Totals }
 import ./fit { best_fit }
 import ./money { Amount, Money }
 import ./permitted { Table }
 import ./placement { Filing, Income, Placement, cents_absorbed, cents_placed }
 import ./proofs/groups { named_groups_are_true }
-import ./records { Batch, Duplicate, Exclusion, Report, Reports, Returns, is_keyed_by_id }
-import ./refusal { Refusal }
+import ./records { Batch, Report, Reports, is_keyed_by_id }
 import ./rules
 
 part proofs/audit
-
-// All that concerns one return. Its reports have their effective amounts.
-data CaseFile {
-  declared: Map<Text, Amount>,
-  replaced: List<ReplacedReport> = [],
-  removed: List<Removal> = [],
-  excluded: List<ExcludedReport> = [],
-  reports: List<Report> = [],
-}
 
 pub fn audit(batch: Batch) -> Audit {
   proved require is_keyed_by_id(batch.reports)
   claim if succeeds { rules.is_right_audit(batch, result) }
 
   // A return's figures come from the table, what it declares and its own reports that count. Rule
-  // 12 follows from this, in `other_returns_keep_their_figures`.
+  // 12 follows from this.
   claim if succeeds {
     corrections.standing(batch.reports) returns kept
       and effective_amounts(kept, batch.duplicates) returns left
+      and excluded_ids(batch, kept) returns ids
       and every at, finding in result.returns {
-        any case: CaseFile {
-          identical(case.declared, batch.returns.value_at(at))
-            and case.reports == counted_reports(kept.values(), left, batch.exclusions, finding.id)
-            and audit_return(batch.office, finding.id, case) returns _
-            and audit_return(batch.office, finding.id, case) == finding
-        }
+        own = counted_reports(kept.values(), left, ids, finding.id)
+        declared = batch.returns.value_at(at)
+        audit_return(batch.office, finding.id, declared, own) returns _
+          and have_same_figures(finding, audit_return(batch.office, finding.id, declared, own))
       }
   }
 
@@ -55,27 +42,34 @@ pub fn audit(batch: Batch) -> Audit {
   standing = corrections.standing(batch.reports)
   amounts = effective_amounts(standing, batch.duplicates)
   excluded = excluded_ids(batch, standing)
-  var cases = case_files(batch, standing, amounts, excluded)
-  note_replaced(edit cases, batch.reports)
-  note_removed(edit cases, standing, batch.duplicates.rows)
-  note_excluded(edit cases, batch.reports, batch.exclusions)
+  check_returns_and_total(batch, standing, amounts, excluded)
 
-  findings = cases.map((id, case) => audit_return(batch.office, id, case))
-  prove every at, finding in findings {
-    finding.id == cases.key_at(at)
-      and holds_reports_of(finding.id, standing, amounts, excluded, cases.value_at(at).reports)
-  }
-
-  prove every at, _ in findings {
-    identical(cases.value_at(at).declared, batch.returns.value_at(at))
-  }
+  counted = by_return.counted(standing, amounts, excluded)
+  replaced = by_return.replaced(batch.reports)
+  removed = by_return.removed(standing, batch.duplicates.rows)
+  shown_excluded = by_return.exclusions(batch.reports, batch.exclusions)
+  findings = batch.returns.map((id, declared) => Finding {
+    ..audit_return(batch.office, id, declared, counted.of(id)),
+    replaced: replaced.of(id),
+    removed: removed.of(id),
+    excluded: shown_excluded.of(id),
+  })
 
   prove every at, finding in findings {
-    rules.is_right(batch.office, cases.value_at(at).declared, finding)
+    rules.is_right(batch.office, batch.returns.value_at(at), finding)
+  } by {
+    spec declared = batch.returns.value_at(at)
+    counted_once(standing.values(), amounts, excluded, finding.id)
+    is_right_by_figures(
+      batch.office,
+      declared,
+      finding,
+      audit_return(batch.office, finding.id, declared, counted.of(finding.id)),
+    )
   }
 
-  prove every at, finding in findings { rules.lists_effective_reports(batch, finding) } by {
-    rows_are_effective(batch, standing, amounts, excluded, cases.value_at(at).reports, finding)
+  prove every finding in findings { rules.lists_effective_reports(batch, finding) } by {
+    rows_are_effective(batch, standing, amounts, excluded, counted.of(finding.id), finding)
   }
 
   totals = Totals {
@@ -87,139 +81,50 @@ pub fn audit(batch: Batch) -> Audit {
   Audit { totals, returns: findings }
 }
 
-// Sorts the reports that count by return. A gap in the office's own files is refused here, so that
-// it can't look like a filer's shortfall.
-fn case_files(
+// The two checks share a loop so that the first report to fail either is the one that's refused.
+fn check_returns_and_total(
   batch: Batch,
   standing: Reports,
   amounts: Map<Text, Amount>,
   excluded: Set<Text>,
-) -> Map<Text, CaseFile> {
-  proved require is_keyed_by_id(standing)
-  proved require every id: Text { excluded.has(id) == is_excluded(batch.exclusions, id) }
-  claim if succeeds {
-    result.keys() == batch.returns.keys() and has_no_exclusions(result)
-  }
-
-  claim if succeeds {
-    every id, case in result {
-      identical(case.declared, batch.returns[id])
-        and holds_reports_of(id, standing, amounts, excluded, case.reports)
-        and case.reports == counted_reports(standing.values(), amounts, batch.exclusions, id)
-    }
-  }
-
+) {
   claim succeeds
     == ((every _, report in standing { rules.has_return_and_line(batch, report) })
       and standing.keys().sum(id => cents_counted(amounts, excluded, id)) <= Int.max_value())
-
-  var cases = Map<Text, CaseFile>()
-  for id, declared in batch.returns { cases[id] = CaseFile { declared } }
 
   var total: Money = 0  // No later sum is larger than this one.
   for id, report in standing {
     invariant total.units == standing.keys()[..standing.size - _rest.size()]
       .sum(done => cents_counted(amounts, excluded, done))
-    invariant cases.keys() == batch.returns.keys() and has_no_exclusions(cases)
-    invariant every return_id, case in cases {
-      identical(case.declared, batch.returns[return_id])
-        and case.reports.all_distinct(held => held.id)
-        and every held in case.reports {
-          not _rest.has(held.id)
-            and not excluded.has(held.id)
-            and is_effective_report(return_id, standing, amounts, held)
-        }
-    }
 
-    invariant every return_id, case in cases {
-      case.reports == counted_reports(
-        standing.values()[..standing.size - _rest.size()],
-        amounts,
-        batch.exclusions,
-        return_id,
-      )
-    }
-
-    invariant every done, filed in standing {
-      _rest.has(done)
-        or excluded.has(done)
-        or (cases.get(filed.return_id) is some(case)
-          and any held in case.reports { held.id == done })
-    }
-
-    edit case =
-      cases.get(report.return_id) else fail report.refusal("there's no return {report.return_id}")
-    if batch.office.lines_for(report.category).is_empty() {
-      fail report.refusal("the table permits no line for the category {report.category}")
-    }
-
+    check_return_and_line(batch, report)
     if excluded.has(id) { continue }
     total = total.checked_add(amounts[id])
       else fail report.refusal("the reports add up to more than can be counted")
-    case.reports.push(Report { ..report, amount: amounts[id] })
-  }
-
-  cases
-}
-
-// This and the next two only add to what a finding explains, and change no figure.
-fn note_replaced(edit cases: Map<Text, CaseFile>, reports: Reports) {
-  claim have_same_filings(cases, old cases)
-  claim has_no_exclusions(cases) == has_no_exclusions(old cases)
-
-  for id, report in reports {
-    original = reports[report.corrects else continue]
-    edit case = cases.get(original.return_id) else continue  // That may be what was corrected.
-    case.replaced.push(ReplacedReport {
-      id: original.id,
-      amount: original.amount,
-      corrected_by: id,
-    })
   }
 }
 
-fn note_removed(edit cases: Map<Text, CaseFile>, standing: Reports, duplicates: [Duplicate]) {
-  claim have_same_filings(cases, old cases)
-  claim has_no_exclusions(cases) == has_no_exclusions(old cases)
+// A gap in the office's own files is refused, so that it can't look like a filer's shortfall.
+fn check_return_and_line(batch: Batch, report: Report) {
+  if not batch.returns.has(report.return_id) {
+    fail report.refusal("there's no return {report.return_id}")
+  }
 
-  for duplicate in duplicates {
-    Duplicate { report, amount, also_in, document, .. } = duplicate
-    cases[standing[report].return_id].removed.push(Removal { report, amount, also_in, document })
+  if batch.office.lines_for(report.category).is_empty() {
+    fail report.refusal("the table permits no line for the category {report.category}")
   }
 }
 
-fn note_excluded(edit cases: Map<Text, CaseFile>, reports: Reports, exclusions: [Exclusion]) {
-  proved require has_no_exclusions(cases)
-  claim have_same_filings(cases, old cases)
-  claim every id, case in cases {
-    case.excluded == rules.excluded_reports(reports, exclusions, id)
-  }
-
-  for exclusion in exclusions {
-    filed = reports[exclusion.report]
-    cases[filed.return_id].excluded.push(ExcludedReport {
-      id: exclusion.report,
-      amount: filed.amount,
-      reason: exclusion.reason,
-    })
-  }
-}
-
-fn audit_return(office: Table, id: Str, case: CaseFile) -> Finding {
-  claim result.id == id
-    and result.excluded == case.excluded
-    and result.reports.size == case.reports.size
-  claim every at, row in result.reports { is_row_for(case.reports[at], row) }
-  claim if case.reports.all_distinct(report => report.id) {
-    rules.is_right(office, case.declared, result)
-  }
+// `reports` are those that count, with their effective amounts. The lists that only explain the
+// figures are left empty, for `audit` to fill.
+fn audit_return(office: Table, id: Str, declared: Map<Text, Amount>, reports: [Report]) -> Finding {
+  claim result.id == id and result.reports.size == reports.size
+  claim every at, row in result.reports { is_row_for(reports[at], row) }
+  claim if reports.all_distinct(report => report.id) { rules.is_right(office, declared, result) }
 
   filing = Filing {
-    reports: case.reports.map(report => Income {
-      category: report.category,
-      amount: report.amount,
-    }),
-    declared: case.declared,
+    reports: reports.map(report => Income { category: report.category, amount: report.amount }),
+    declared,
   }
 
   best = best_fit(office, filing)
@@ -229,7 +134,7 @@ fn audit_return(office: Table, id: Str, case: CaseFile) -> Finding {
     uncovered: best.uncovered,
   }
 
-  lines = case.declared.map((line, amount) => {
+  lines = declared.map((line, amount) => {
     unused = best.placement.unused_on(line)
     FilledLine {
       line,
@@ -241,7 +146,7 @@ fn audit_return(office: Table, id: Str, case: CaseFile) -> Finding {
   })
 
   shortfalls = best.shortfalls.map(group => Shortfall {
-    reports: group.reports.map(at => case.reports[at].id),
+    reports: group.reports.map(at => reports[at].id),
     lines: group.lines,
     effective: group.reported,
     declared: group.declared,
@@ -251,17 +156,17 @@ fn audit_return(office: Table, id: Str, case: CaseFile) -> Finding {
   finding = Finding {
     id,
     totals,
-    replaced: case.replaced,
-    removed: case.removed,
-    excluded: case.excluded,
-    reports: placed_reports(case.reports, best.placement),
+    replaced: [],
+    removed: [],
+    excluded: [],
+    reports: placed_reports(reports, best.placement),
     lines,
     shortfalls,
   }
 
   spec groups = rules.groups_of(finding)
-  prove if case.reports.all_distinct(report => report.id) {
-    rules.are_true_groups(office, case.declared, 0, finding.reports, groups, best.uncovered)
+  prove if reports.all_distinct(report => report.id) {
+    rules.are_true_groups(office, declared, 0, finding.reports, groups, best.uncovered)
   } by {
     named_groups_are_true(office, filing, 0, filing, finding.reports, best, groups)
   }

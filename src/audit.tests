@@ -1,3 +1,4 @@
+import ./refusal { Refusal }
 import ./samples { Files }
 
 test "one filer's room is no use to another" {
@@ -48,4 +49,11 @@ test "a gap in the office's files is refused, and not flagged" {
   )
   files = Files { returns: ["ann,wages,5"], reports: ["A,ann,Acme,fees,0.01,", row] }
   expect audit(files.batch()) fails Refusal { file: :reports, row: 3, message }
+}
+
+test "the first report with any gap is the one that's refused" {
+  (largest, stray) = ("B,ann,Acme,fees,92233720368547758.07,", "C,an,Acme,fees,1,")
+  (second, third) = each((largest, stray), (stray, largest))
+  files = Files { returns: ["ann,wages,5"], reports: ["A,ann,Acme,fees,0.01,", second, third] }
+  expect audit(files.batch()) fails Refusal { file: :reports, row: 3, .. }
 }

@@ -6,7 +6,7 @@ import ./duplicates { cents_removed }
 import ./exclusions { is_excluded }
 import ./findings { Audit, Finding }
 import ./money { Amount }
-import ./records { Batch, is_keyed_by_id }
+import ./records { Batch, Duplicate, is_keyed_by_id }
 import ./rules { can_be_audited, is_right_audit }
 import ./unexplained { Assessment }
 import ./worklist { Worklist }
@@ -19,6 +19,19 @@ pub proof fn is_never_evidence(batch: Batch, id: Text) {
     every finding in found.returns {
       (every report in finding.reports { report.id != id })
         and every shortfall in finding.shortfalls { not shortfall.reports.has(id) }
+    }
+  }
+
+  prove if audit(batch) returns found {
+    every at, finding in found.returns {
+      (every report in finding.reports { report.id != id })
+        and rules.is_right(batch.office, batch.returns.value_at(at), finding)
+    }
+  }
+
+  prove if audit(batch) returns found {
+    every finding in found.returns {
+      every group in rules.groups_of(finding) { not group.reports.has(id) }
     }
   }
 }
@@ -75,16 +88,27 @@ pub proof fn loses_no_payment(batch: Batch) {
     can_be_audited(batch, kept)
   }
 
-  prove if audit(batch) returns _ {
-    every row in batch.duplicates.rows {
-      batch.reports.get(row.report) is some(repeat)
-        and batch.reports.get(row.also_in) is some(keeper)
-        and repeat.return_id == keeper.return_id
-        and not is_corrected(batch.reports, row.also_in)
-        and keeper.amount.units - cents_removed(batch.duplicates.rows, row.also_in)
-          >= row.amount.units
-    }
+  if audit(batch) returns found {
+    prove every row in batch.duplicates.rows { has_keeper(batch, row) }
+    keepers_are_listed(batch, found.returns)
   }
+}
+
+spec fn has_keeper(batch: Batch, row: Duplicate) -> Bool {
+  batch.reports.get(row.report) is some(repeat)
+    and batch.reports.get(row.also_in) is some(keeper)
+    and repeat.return_id == keeper.return_id
+    and not is_corrected(batch.reports, row.also_in)
+    and keeper.amount.units - cents_removed(batch.duplicates.rows, row.also_in) >= row.amount.units
+    and (row.amount == 0
+      or is_excluded(batch.exclusions, row.report)
+      or not is_excluded(batch.exclusions, row.also_in))
+}
+
+proof fn keepers_are_listed(batch: Batch, findings: [Finding]) {
+  require every finding in findings { rules.lists_effective_reports(batch, finding) }
+  require every row in batch.duplicates.rows { has_keeper(batch, row) }
+  claim every finding in findings { keeps_its_payments(batch, finding) }
 }
 
 spec fn keeps_its_payments(batch: Batch, finding: Finding) -> Bool {

@@ -68,7 +68,7 @@ fn check_by_name(standing: Reports, rows: [Duplicate]) {
       and have_one_keeper(standing, rows))
 
   repeat_at = first_repeat(rows)
-  var stays_in = Map<(Text, Text), Text>()  // By return and payment.
+  var stays_in = Map<(Str, Str), Str>()  // By return and payment.
   for at, row in rows {
     invariant every earlier in rows[..at] {
       standing.get(earlier.report) is some(report)
@@ -100,7 +100,7 @@ fn check_by_document(standing: Reports, rows: [Duplicate]) {
       and have_own_pairs(rows))
 
   repeat_at = first_repeat(rows)
-  var pairs = Set<(Text, Text)>()
+  var pairs = Set<(Str, Str)>()
   for at, row in rows {
     invariant every earlier in rows[..at] { pairs.has((earlier.report, earlier.also_in)) }
     invariant every pair in pairs {
@@ -126,7 +126,7 @@ fn first_repeat(rows: [Duplicate]) -> Size? {
   claim if result is some(at) { is_repeat(rows, at) }
   claim every at in 0..(result else rows.size) { not is_repeat(rows, at) }
 
-  var taken_out = Set<(Text, Text)>()
+  var taken_out = Set<(Str, Str)>()
   for at, row in rows {
     invariant every earlier in rows[..at] { taken_out.has((earlier.report, earlier.payment)) }
     invariant every key in taken_out {

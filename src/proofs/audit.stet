@@ -1,63 +1,8 @@
-// The terms and lemmas that carry a batch's reports through the case files to the findings.
+// The terms and lemmas that carry a batch's reports over to the findings.
 part of audit
-
-spec fn holds_reports_of(
-  return_id: Str,
-  standing: Reports,
-  amounts: Map<Text, Amount>,
-  excluded: Set<Text>,
-  reports: [Report],
-) -> Bool {
-  reports.all_distinct(report => report.id)
-    and (every report in reports {
-      not excluded.has(report.id) and is_effective_report(return_id, standing, amounts, report)
-    })
-    and every id, filed in standing {
-      if filed.return_id == return_id and not excluded.has(id) {
-        any report in reports { report.id == id }
-      }
-    }
-}
-
-spec fn is_effective_report(
-  return_id: Str,
-  standing: Reports,
-  amounts: Map<Text, Amount>,
-  report: Report,
-) -> Bool {
-  standing.get(report.id) is some(filed)
-    and filed.return_id == return_id
-    and report.payer == filed.payer
-    and report.category == filed.category
-    and amounts.get(report.id) == report.amount
-}
-
-spec fn counted_reports(
-  standing: [Report],
-  amounts: Map<Text, Amount>,
-  rows: [Exclusion],
-  return_id: Str,
-) -> [Report] {
-  standing.filter_map(filed => {
-    if filed.return_id != return_id or is_excluded(rows, filed.id) { return none }
-    Report { ..filed, amount: try amounts.get(filed.id) }
-  })
-}
 
 spec fn cents_counted(amounts: Map<Text, Amount>, excluded: Set<Text>, id: Str) -> Int {
   if not excluded.has(id) and amounts.get(id) is some(amount) { amount.units } else { 0 }
-}
-
-spec fn have_same_filings(a: Map<Text, CaseFile>, b: Map<Text, CaseFile>) -> Bool {
-  a.keys() == b.keys() and every id, case in a {
-    b.get(id) is some(other)
-      and identical(case.declared, other.declared)
-      and case.reports == other.reports
-  }
-}
-
-spec fn has_no_exclusions(cases: Map<Text, CaseFile>) -> Bool {
-  every _, case in cases { case.excluded.is_empty() }
 }
 
 spec fn is_row_for(report: Report, row: PlacedReport) -> Bool {
@@ -83,16 +28,33 @@ proof fn rows_are_effective(
     }
   }
 
-  require every id, report in standing {
-    amounts.get(id) is some(left)
-      and left.units == report.amount.units - cents_removed(batch.duplicates.rows, id)
-  }
-
+  require is_keyed_by_id(standing), has_what_is_left(standing, batch.duplicates.rows, amounts)
   require every id: Text { excluded.has(id) == is_excluded(batch.exclusions, id) }
-  require holds_reports_of(finding.id, standing, amounts, excluded, reports)
+  require reports == counted_reports(standing.values(), amounts, excluded, finding.id)
   require finding.reports.size == reports.size,
     every at, row in finding.reports { is_row_for(reports[at], row) }
   claim rules.lists_effective_reports(batch, finding)
+
+  counted_once(standing.values(), amounts, excluded, finding.id)
+}
+
+proof fn counted_once(
+  standing: [Report],
+  amounts: Map<Text, Amount>,
+  excluded: Set<Text>,
+  id: Str,
+) {
+  require standing.all_distinct(report => report.id)
+  claim counted_reports(standing, amounts, excluded, id).all_distinct(report => report.id)
+
+  if standing.size > 0 {
+    counted_once(standing[..standing.size - 1], amounts, excluded, id)
+  }
+}
+
+proof fn is_right_by_figures(office: Table, declared: Map<Text, Amount>, a: Finding, b: Finding) {
+  require have_same_figures(a, b), rules.is_right(office, declared, b)
+  claim rules.is_right(office, declared, a)
 }
 
 // Rule 12. Two batches differ only in their exclusions, and not in those of this return.
@@ -111,24 +73,12 @@ pub proof fn other_returns_keep_their_figures(one: Batch, other: Batch, at: Size
   }
 
   spec id = one.returns.key_at(at)
-  prove every a: CaseFile {
-    every b: CaseFile {
-      if identical(a.declared, b.declared) and a.reports == b.reports {
-        if audit_return(one.office, id, a) returns first
-            and audit_return(one.office, id, b) returns second {
-          have_same_figures(first, second)
-        }
-      }
-    }
-  } by {
-    notes_change_no_figure(one.office, id, a, b)
-  }
-
-  prove if corrections.standing(one.reports) returns kept {
-    every left: Map<Text, Amount> {
-      counted_reports(kept.values(), left, one.exclusions, id)
-        == counted_reports(kept.values(), left, other.exclusions, id)
-    }
+  prove if corrections.standing(one.reports) returns kept
+      and effective_amounts(kept, one.duplicates) returns left
+      and excluded_ids(one, kept) returns ids
+      and excluded_ids(other, kept) returns other_ids {
+    counted_reports(kept.values(), left, ids, id)
+      == counted_reports(kept.values(), left, other_ids, id)
   }
 }
 
@@ -137,12 +87,4 @@ spec fn have_same_figures(a: Finding, b: Finding) -> Bool {
     and a.reports == b.reports
     and a.lines == b.lines
     and a.shortfalls == b.shortfalls
-}
-
-proof fn notes_change_no_figure(office: Table, id: Str, a: CaseFile, b: CaseFile) {
-  require identical(a.declared, b.declared), a.reports == b.reports
-  claim if audit_return(office, id, a) returns first
-      and audit_return(office, id, b) returns second {
-    have_same_figures(first, second)
-  }
 }

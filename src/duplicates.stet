@@ -9,7 +9,7 @@ pub spec fn cents_removed(rows: [Duplicate], id: Str) -> Int {
   rows.sum(row => if row.report == id { row.amount.units } else { 0 })
 }
 
-pub spec fn cents_left(standing: Reports, rows: [Duplicate], id: Str) -> Int {
+pub spec fn cents_effective(standing: Reports, rows: [Duplicate], id: Str) -> Int {
   if standing.get(id) is some(report) { report.amount.units - cents_removed(rows, id) } else { 0 }
 }
 
@@ -17,9 +17,9 @@ pub spec fn cents_left(standing: Reports, rows: [Duplicate], id: Str) -> Int {
 pub spec fn are_valid(standing: Reports, duplicates: Duplicates) -> Bool {
   rows = duplicates.rows
   pairs.are_valid(standing, duplicates)
-    and (every row in rows { cents_left(standing, rows, row.report) >= 0 })
+    and (every row in rows { cents_effective(standing, rows, row.report) >= 0 })
     and (every row in rows {
-      cents_left(standing, rows, row.also_in) >= keepers.cents_held(rows, row.also_in)
+      cents_effective(standing, rows, row.also_in) >= keepers.cents_held(rows, row.also_in)
     })
     and (duplicates.names_payments or not has_circle(rows))
 }
@@ -54,8 +54,9 @@ pub fn effective_amounts(standing: Reports, duplicates: Duplicates) -> Map<Text,
 
   // A payment stays in another report of the same return, which has room for all that stay in it.
   claim if succeeds {
-    (every row in rows { is_valid_pair(standing, row) })
-      and every id, _ in standing { keepers.has_room(rows, id, cents_left(standing, rows, id)) }
+    (every row in rows { is_valid_pair(standing, row) }) and every id, _ in standing {
+      keepers.has_room(rows, id, cents_effective(standing, rows, id))
+    }
   }
 
   claim if succeeds and duplicates.names_payments { named_payments_count_once(standing, rows) }
@@ -64,7 +65,9 @@ pub fn effective_amounts(standing: Reports, duplicates: Duplicates) -> Map<Text,
   pairs.check(standing, duplicates)
   amounts = amounts_left(standing, duplicates.rows)
   check_no_payment_is_lost(duplicates, amounts)
-  prove every id, _ in standing { keepers.has_room(rows, id, cents_left(standing, rows, id)) } by {
+  prove every id, _ in standing {
+    keepers.has_room(rows, id, cents_effective(standing, rows, id))
+  } by {
     keepers.held_is_enough(rows, id)
   }
 
@@ -83,7 +86,7 @@ pub spec fn has_what_is_left(
 
 fn amounts_left(standing: Reports, rows: [Duplicate]) -> Map<Text, Amount> {
   proved require every row in rows { standing.has(row.report) }
-  claim succeeds == every row in rows { cents_left(standing, rows, row.report) >= 0 }
+  claim succeeds == every row in rows { cents_effective(standing, rows, row.report) >= 0 }
   claim if succeeds { has_what_is_left(standing, rows, result) }
 
   var amounts = Map<Text, Amount>()

@@ -1,6 +1,6 @@
 // The rules of NOTES.md, said of an audit as it's printed. Nothing here is run.
 import ./corrections { is_corrected }
-import ./duplicates { cents_left, cents_removed }
+import ./duplicates { cents_effective, cents_removed }
 import ./exclusions { is_excluded }
 import ./findings { Audit, ExcludedReport, Finding, PlacedReport }
 import ./money { Amount }
@@ -20,7 +20,7 @@ pub spec fn can_be_audited(batch: Batch, standing: Reports) -> Bool {
       if is_excluded(batch.exclusions, id) {
         0
       } else {
-        cents_left(standing, batch.duplicates.rows, id)
+        cents_effective(standing, batch.duplicates.rows, id)
       }
     }) <= Int.max_value()
 }

@@ -51,10 +51,10 @@ pub spec fn cents_reported(filing: Filing, report: Int) -> Int {
 
 // All that the shares leave of the filing's reports.
 pub spec fn cents_uncovered(filing: Filing, shares: [Share]) -> Int {
-  range_list(0, filing.reports.size).sum(report => cents_left(filing, shares, report))
+  range_list(0, filing.reports.size).sum(report => cents_unplaced(filing, shares, report))
 }
 
-pub spec fn cents_left(filing: Filing, shares: [Share], report: Int) -> Int {
+pub spec fn cents_unplaced(filing: Filing, shares: [Share], report: Int) -> Int {
   cents_reported(filing, report) - cents_placed(shares, report)
 }
 

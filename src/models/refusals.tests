@@ -136,7 +136,7 @@ fn standing_report(files: Cells, id: Str) -> Row? {
   files[2].first_where(row => row[0] == id)
 }
 
-fn cents_left(files: Cells, report: Row) -> i128 {
+fn effective_cents(files: Cells, report: Row) -> i128 {
   var left = cents(report[4]) else panic("it's readable")
   for row in files[3] {
     if row[0] == report[0] { left -= cents(row[2]) else panic("it's readable") }
@@ -190,8 +190,8 @@ fn bad_duplicates(files: Cells) -> List<Fault> {
     report == keeper
       or report[1] != keeper[1]
       or contradicts(files, row, earlier)
-      or cents_left(files, report) < 0
-      or cents_left(files, keeper) < cents_said_to_stay(earlier + [row], row[1])
+      or effective_cents(files, report) < 0
+      or effective_cents(files, keeper) < cents_said_to_stay(earlier + [row], row[1])
   })
 }
 
@@ -216,7 +216,7 @@ fn total_cents(files: Cells, reports: [Row]) -> i128 {
   var total: i128 = 0
   for row in reports {
     if standing_report(files, row[0]) is not none and not is_excluded(files, row[0]) {
-      total += cents_left(files, row)
+      total += effective_cents(files, row)
     }
   }
 

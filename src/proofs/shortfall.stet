@@ -18,10 +18,10 @@ proof fn absorbed_by_share(shares: [Share], lines: [Text]) {
 
 proof fn part_of_uncovered(filing: Filing, shares: [Share], reports: [Size], count: Int) {
   require count >= 0, is_rising(reports), every report in reports { report < count }
-  require every report in 0..count { cents_left(filing, shares, report) >= 0 }
+  require every report in 0..count { cents_unplaced(filing, shares, report) >= 0 }
   decreases count
-  claim reports.sum(report => cents_left(filing, shares, report))
-    <= range_list(0, count).sum(report => cents_left(filing, shares, report))
+  claim reports.sum(report => cents_unplaced(filing, shares, report))
+    <= range_list(0, count).sum(report => cents_unplaced(filing, shares, report))
 
   if count > 0 {
     rest = if reports.last() == count - 1 { reports[..reports.size - 1] } else { reports }

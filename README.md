@@ -159,7 +159,7 @@ that's cut short, but is still valid CSV, goes unnoticed.
 
 ## How sure it is
 The proofs start once the files have been read, and end before anything is printed. The rules are
-stated in src/rules.stet, src/worklist_rules.stet and src/exclusion_rules.stet.
+stated in src/rules/.
 
 **Proved:**
 - Each return has one finding. It counts each of that return's reports once, except those that are

@@ -10,7 +10,7 @@ import ./permitted { Table }
 import ./placement { Filing, Income, Placement, cents_absorbed, cents_placed }
 import ./proofs/groups { named_groups_are_true }
 import ./records { Batch, Report, Reports, is_keyed_by_id }
-import ./rules
+import ./rules { have_same_figures }
 
 part proofs/audit
 
@@ -117,7 +117,12 @@ fn check_return_and_line(batch: Batch, report: Report) {
 
 // `reports` are those that count, with their effective amounts. The lists that only explain the
 // figures are left empty, for `audit` to fill.
-fn audit_return(office: Table, id: Str, declared: Map<Text, Amount>, reports: [Report]) -> Finding {
+pub fn audit_return(
+  office: Table,
+  id: Str,
+  declared: Map<Text, Amount>,
+  reports: [Report],
+) -> Finding {
   claim result.id == id and result.reports.size == reports.size
   claim every at, row in result.reports { is_row_for(reports[at], row) }
   claim if reports.all_distinct(report => report.id) { rules.is_right(office, declared, result) }

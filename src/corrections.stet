@@ -34,16 +34,6 @@ pub fn standing(reports: Reports) -> Reports {
     }
   }
 
-  // Nobody's report is dropped for one that has nothing to do with it.
-  claim if succeeds {
-    every id, report in reports {
-      result.has(id) or any _, later in reports {
-        later.corrects == id
-          and (later.return_id == report.return_id or later.payer == report.payer)
-      }
-    }
-  }
-
   corrected = corrected_ids(reports)
   var kept = reports
   kept.retain((id, _) => not corrected.has(id))

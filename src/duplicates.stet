@@ -2,7 +2,7 @@
 import ./keepers
 import ./links { has_circle }
 import ./money { Amount, show }
-import ./pairs { is_valid_pair, name_same_payment }
+import ./pairs
 import ./records { Duplicate, Duplicates, Reports }
 
 pub spec fn cents_removed(rows: [Duplicate], id: Str) -> Int {
@@ -13,7 +13,7 @@ pub spec fn cents_effective(standing: Reports, rows: [Duplicate], id: Str) -> In
   if standing.get(id) is some(report) { report.amount.units - cents_removed(rows, id) } else { 0 }
 }
 
-// The files that are accepted.
+// The files that are accepted. rules/double_reporting.stet has what follows from this.
 pub spec fn are_valid(standing: Reports, duplicates: Duplicates) -> Bool {
   rows = duplicates.rows
   pairs.are_valid(standing, duplicates)
@@ -24,53 +24,14 @@ pub spec fn are_valid(standing: Reports, duplicates: Duplicates) -> Bool {
     and (duplicates.names_payments or not has_circle(rows))
 }
 
-// Each named payment stays in one report, and is taken once out of each other that its rows name.
-pub spec fn named_payments_count_once(standing: Reports, rows: [Duplicate]) -> Bool {
-  every at, one in rows {
-    every other_at, other in rows {
-      if name_same_payment(standing, one, other) {
-        one.also_in == other.also_in
-          and one.report != other.also_in
-          and (one.report != other.report or at == other_at)
-      }
-    }
-  }
-}
-
-// Rule 6. Where payments aren't named, each document is one payment.
-pub spec fn documents_are_taken_out_once(rows: [Duplicate]) -> Bool {
-  every at, one in rows {
-    every other_at, other in rows {
-      if one.document == other.document { one.report != other.report or at == other_at }
-    }
-  }
-}
-
 // Returns what's left of each standing report, by its id.
 pub fn effective_amounts(standing: Reports, duplicates: Duplicates) -> Map<Text, Amount> {
-  spec rows = duplicates.rows
   claim succeeds == are_valid(standing, duplicates)
-  claim if succeeds { has_what_is_left(standing, rows, result) }
-
-  // A payment stays in another report of the same return, which has room for all that stay in it.
-  claim if succeeds {
-    (every row in rows { is_valid_pair(standing, row) }) and every id, _ in standing {
-      keepers.has_room(rows, id, cents_effective(standing, rows, id))
-    }
-  }
-
-  claim if succeeds and duplicates.names_payments { named_payments_count_once(standing, rows) }
-  claim if succeeds and not duplicates.names_payments { documents_are_taken_out_once(rows) }
+  claim if succeeds { has_what_is_left(standing, duplicates.rows, result) }
 
   pairs.check(standing, duplicates)
   amounts = amounts_left(standing, duplicates.rows)
   check_no_payment_is_lost(duplicates, amounts)
-  prove every id, _ in standing {
-    keepers.has_room(rows, id, cents_effective(standing, rows, id))
-  } by {
-    keepers.held_is_enough(rows, id)
-  }
-
   amounts
 }
 

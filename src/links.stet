@@ -25,15 +25,7 @@ pub spec fn has_circle(rows: [Duplicate]) -> Bool {
   }
 }
 
-// With no circle, a payment can't be lost. If `holders` are the reports that have a payment, the
-// rows with its document remove it fewer times than it was reported.
-pub proof fn payment_still_counts(rows: [Duplicate], document: Str, holders: [Text]) {
-  require not has_circle(rows), holders.size > 0
-  claim removal_count(rows, document, holders) < holders.size
-
-  each_removal_merges(rows, document, holders)
-}
-
+// How many rows with this document are between two of `holders`.
 pub spec fn removal_count(rows: [Duplicate], document: Str, holders: [Text]) -> Int {
   rows.count(
     row => row.document == document and holders.has(row.report) and holders.has(row.also_in)

@@ -8,7 +8,6 @@ import ./placement { Filing, Income, Share, is_permitted, is_permitted_with }
 import ./proofs/groups { named_groups_are_true }
 import ./rules
 import ./shortfall { cents_uncovered }
-import ./worklist_rules
 
 part proofs/unexplained
 
@@ -47,7 +46,7 @@ pub fn assess(
   proved require finding.reports.all_distinct(report => report.id)
   proved require finding.totals.effective.units
     == finding.reports.sum(report => report.effective.units)
-  claim worklist_rules.is_right_assessment(office, declared, finding, rounding, result)
+  claim rules.is_right_assessment(office, declared, finding, rounding, result)
   claim result.uncovered == finding.totals.uncovered
   claim result.uncovered > 0 or result.unexplained == 0
 
@@ -92,7 +91,7 @@ pub fn assess(
     }
   })
 
-  prove worklist_rules.is_least_left(office, filing, allowance.units, best.uncovered.units) by {
+  prove rules.is_least_left(office, filing, allowance.units, best.uncovered.units) by {
     best_is_least(office, filing, allowance.units, eased, best)
   }
 

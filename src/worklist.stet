@@ -4,11 +4,11 @@ import ./allowance { Rounding }
 import ./audit { audit }
 import ./money { Amount }
 import ./records { Batch, is_keyed_by_id }
-import ./unexplained { Assessment, assess }
-import ./worklist_rules {
+import ./rules {
   adds_up, is_right_assessment, is_right_summary, is_right_worklist, is_tally,
   lists_the_right_returns,
 }
+import ./unexplained { Assessment, assess }
 
 pub data Worklist { outcomes: List<Tally>, returns: List<Assessment> }
 

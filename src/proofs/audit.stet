@@ -56,35 +56,3 @@ proof fn is_right_by_figures(office: Table, declared: Map<Text, Amount>, a: Find
   require have_same_figures(a, b), rules.is_right(office, declared, b)
   claim rules.is_right(office, declared, a)
 }
-
-// Rule 12. Two batches differ only in their exclusions, and not in those of this return.
-pub proof fn other_returns_keep_their_figures(one: Batch, other: Batch, at: Size) {
-  require is_keyed_by_id(one.reports),
-    identical(other, Batch { ..one, exclusions: other.exclusions })
-  require at < one.returns.size
-  require every _, filed in one.reports {
-    if filed.return_id == one.returns.key_at(at) {
-      is_excluded(one.exclusions, filed.id) == is_excluded(other.exclusions, filed.id)
-    }
-  }
-
-  claim if audit(one) returns first and audit(other) returns second {
-    have_same_figures(first.returns[at], second.returns[at])
-  }
-
-  spec id = one.returns.key_at(at)
-  prove if corrections.standing(one.reports) returns kept
-      and effective_amounts(kept, one.duplicates) returns left
-      and excluded_ids(one, kept) returns ids
-      and excluded_ids(other, kept) returns other_ids {
-    counted_reports(kept.values(), left, ids, id)
-      == counted_reports(kept.values(), left, other_ids, id)
-  }
-}
-
-spec fn have_same_figures(a: Finding, b: Finding) -> Bool {
-  a.totals == b.totals
-    and a.reports == b.reports
-    and a.lines == b.lines
-    and a.shortfalls == b.shortfalls
-}

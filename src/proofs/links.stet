@@ -1,7 +1,7 @@
 // Lemmas that count the leaders among a payment's reports.
 part of links
 
-spec fn distinct_count(names: [Str]) -> Int {
+pub spec fn distinct_count(names: [Str]) -> Int {
   claim min(1, names.size) <= result <= names.size
 
   last = names.last() else return 0
@@ -24,7 +24,7 @@ proof fn renaming(names: [Str], renamed: [Str], from: Str, to: Str) {
 }
 
 // Each row between two holders leaves them with one leader fewer.
-proof fn each_removal_merges(rows: [Duplicate], document: Str, holders: [Text]) {
+pub proof fn each_removal_merges(rows: [Duplicate], document: Str, holders: [Text]) {
   require not has_circle(rows)
   claim removal_count(rows, document, holders)
       + distinct_count(holders.map(id => leader(rows, document, id)))

@@ -8,7 +8,7 @@ proof fn best_is_least(office: Table, filing: Filing, allowance: Int, eased: Fil
     if is_permitted(office, eased, other) { best.uncovered.units <= cents_uncovered(eased, other) }
   }
 
-  claim worklist_rules.is_least_left(office, filing, allowance, best.uncovered.units)
+  claim rules.is_least_left(office, filing, allowance, best.uncovered.units)
 
   prove every other: List<Share> {
     is_permitted(office, eased, other) == is_permitted_with(office, filing, allowance, other)

@@ -1,46 +1,38 @@
-// The rules of NOTES.md, said of a worklist as it's printed. Nothing here is run.
-import ./findings { Audit, Finding }
-import ./money { Amount }
-import ./permitted { Table }
-import ./placement { Filing, Income, Share, is_permitted_with }
-import ./records { Batch }
-import ./rules { are_true_groups }
-import ./shortfall { cents_uncovered }
-import ./unexplained { Assessment }
-import ./worklist { Tally, Worklist }
+// Rules 8 and 9. `worklist.draw_up` claims `is_right_worklist`.
+part of rules
 
-// `audit` has the batch's findings. The list and the summary come from one right assessment of each
+// `found` has the batch's findings. The list and the summary come from one right assessment of each
 // return.
 pub spec fn is_right_worklist(
   batch: Batch,
-  audit: Audit,
+  found: Audit,
   rounding: Amount,
   minimum: Amount,
   list: Worklist,
 ) -> Bool {
   (any assessments: List<Assessment> {
-    assesses_each_return(batch, audit, rounding, assessments)
+    assesses_each_return(batch, found, rounding, assessments)
       and lists_the_right_returns(assessments, minimum, list.returns)
       and is_right_summary(assessments, minimum, list.outcomes)
   })
     and adds_up(list.outcomes)
     and list.outcomes[4].returns == batch.returns.size
-    and list.outcomes[4].uncovered == audit.totals.uncovered
+    and list.outcomes[4].uncovered == found.totals.uncovered
 }
 
 pub spec fn assesses_each_return(
   batch: Batch,
-  audit: Audit,
+  found: Audit,
   rounding: Amount,
   assessments: [Assessment],
 ) -> Bool {
-  assessments.size == audit.returns.size
+  assessments.size == found.returns.size
     and assessments.size == batch.returns.size
     and every at, assessment in assessments {
       is_right_assessment(
         batch.office,
         batch.returns.value_at(at),
-        audit.returns[at],
+        found.returns[at],
         rounding,
         assessment,
       )
@@ -139,7 +131,8 @@ pub spec fn is_right_assessment(
     )
 }
 
-// With the allowances, some permitted placement leaves just these cents, and none leaves fewer.
+// Rule 8, for one return. With the allowances, some permitted placement leaves just these cents,
+// and none leaves fewer.
 pub spec fn is_least_left(office: Table, filing: Filing, allowance: Int, cents: Int) -> Bool {
   (any best: List<Share> {
     is_permitted_with(office, filing, allowance, best) and cents_uncovered(filing, best) == cents

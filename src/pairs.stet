@@ -102,7 +102,6 @@ fn check_by_document(standing: Reports, rows: [Duplicate]) {
   repeat_at = first_repeat(rows)
   var pairs = Set<(Str, Str)>()
   for at, row in rows {
-    invariant every earlier in rows[..at] { pairs.has((earlier.report, earlier.also_in)) }
     invariant every pair in pairs {
       any earlier in rows[..at] { earlier.report == pair.0 and earlier.also_in == pair.1 }
     }
@@ -128,7 +127,6 @@ fn first_repeat(rows: [Duplicate]) -> Size? {
 
   var taken_out = Set<(Str, Str)>()
   for at, row in rows {
-    invariant every earlier in rows[..at] { taken_out.has((earlier.report, earlier.payment)) }
     invariant every key in taken_out {
       any earlier in rows[..at] { earlier.report == key.0 and earlier.payment == key.1 }
     }

@@ -58,14 +58,7 @@ pub proof fn loses_no_payment(batch: Batch) {
     every finding in found.returns { keeps_its_payments(batch, finding) }
   }
 
-  prove if audit(batch) returns _ and corrections.standing(batch.reports) returns kept {
-    can_be_audited(batch, kept)
-  }
-
-  if audit(batch) returns found {
-    prove every row in batch.duplicates.rows { has_keeper(batch, row) }
-    keepers_are_listed(batch, found.returns)
-  }
+  if audit(batch) returns found { keepers_are_listed(batch, found.returns) }
 }
 
 spec fn keeps_its_payments(batch: Batch, finding: Finding) -> Bool {

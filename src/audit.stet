@@ -44,15 +44,15 @@ pub fn audit(batch: Batch) -> Audit {
   excluded = excluded_ids(batch, standing)
   check_returns_and_total(batch, standing, amounts, excluded)
 
-  counted = by_return.counted(standing, amounts, excluded)
-  replaced = by_return.replaced(batch.reports)
-  removed = by_return.removed(standing, batch.duplicates.rows)
-  shown_excluded = by_return.exclusions(batch.reports, batch.exclusions)
-  findings = batch.returns.map((id, declared) => Finding {
-    ..audit_return(batch.office, id, declared, counted.of(id)),
-    replaced: replaced.of(id),
-    removed: removed.of(id),
-    excluded: shown_excluded.of(id),
+  counted = by_return.counted(batch.returns, standing, amounts, excluded)
+  replaced = by_return.replaced(batch.returns, batch.reports)
+  removed = by_return.removed(batch.returns, standing, batch.duplicates.rows)
+  shown_excluded = by_return.exclusions(batch.returns, batch.reports, batch.exclusions)
+  findings = List.filled_by(batch.returns.size, at => Finding {
+    ..audit_return(batch.office, batch.returns.key_at(at), batch.returns.value_at(at), counted[at]),
+    replaced: replaced[at],
+    removed: removed[at],
+    excluded: shown_excluded[at],
   })
 
   prove every at, finding in findings {
@@ -64,12 +64,12 @@ pub fn audit(batch: Batch) -> Audit {
       batch.office,
       declared,
       finding,
-      audit_return(batch.office, finding.id, declared, counted.of(finding.id)),
+      audit_return(batch.office, finding.id, declared, counted[at]),
     )
   }
 
-  prove every finding in findings { rules.lists_effective_reports(batch, finding) } by {
-    rows_are_effective(batch, standing, amounts, excluded, counted.of(finding.id), finding)
+  prove every at, finding in findings { rules.lists_effective_reports(batch, finding) } by {
+    rows_are_effective(batch, standing, amounts, excluded, counted[at], finding)
   }
 
   totals = Totals {
@@ -88,18 +88,19 @@ fn check_returns_and_total(
   amounts: Map<Text, Amount>,
   excluded: Set<Text>,
 ) {
+  proved require amounts.keys() == standing.keys()
   claim succeeds
     == ((every _, report in standing { rules.has_return_and_line(batch, report) })
       and standing.keys().sum(id => cents_counted(amounts, excluded, id)) <= Int.max_value())
 
   var total: Money = 0  // No later sum is larger than this one.
-  for id, report in standing {
-    invariant total.units == standing.keys()[..standing.size - _rest.size()]
-      .sum(done => cents_counted(amounts, excluded, done))
+  for at in 0..standing.size {
+    invariant total.units == standing.keys()[..at].sum(id => cents_counted(amounts, excluded, id))
 
+    report = standing.value_at(at)
     check_return_and_line(batch, report)
-    if excluded.has(id) { continue }
-    total = total.checked_add(amounts[id])
+    if excluded.has(standing.key_at(at)) { continue }
+    total = total.checked_add(amounts.value_at(at))
       else fail report.refusal("the reports add up to more than can be counted")
   }
 }

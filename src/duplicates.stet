@@ -24,7 +24,7 @@ pub spec fn are_valid(standing: Reports, duplicates: Duplicates) -> Bool {
     and (duplicates.names_payments or not has_circle(rows))
 }
 
-// Returns what's left of each standing report, by its id.
+// Returns what's left of each standing report, by its id and in the same order.
 pub fn effective_amounts(standing: Reports, duplicates: Duplicates) -> Map<Text, Amount> {
   claim succeeds == are_valid(standing, duplicates)
   claim if succeeds { has_what_is_left(standing, duplicates.rows, result) }
@@ -40,7 +40,7 @@ pub spec fn has_what_is_left(
   rows: [Duplicate],
   amounts: Map<Text, Amount>,
 ) -> Bool {
-  every id, report in standing {
+  amounts.keys() == standing.keys() and every id, report in standing {
     amounts.get(id) is some(left) and left.units == report.amount.units - cents_removed(rows, id)
   }
 }

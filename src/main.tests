@@ -172,13 +172,14 @@ test "damaged input is either audited or refused" (file: u8, position: u16, new_
 
   with_example(() => {
     write_file(name, damaged)
-    ran = run_command(all_arguments)
+    command = all_arguments + each("", " --excluded excluded.csv")
+    ran = run_command(command)
     expect ran.exit_code <= 2
     expect (ran.exit_code == 2) == ran.stdout.is_empty()
       and (ran.exit_code < 2) == ran.stderr.is_empty()
 
     // The worklist refuses the same batches, in the same words.
-    listed = run_command("{all_arguments} --worklist")
+    listed = run_command("{command} --worklist")
     expect listed.exit_code == ran.exit_code and listed.stderr == ran.stderr
     expect listed.stdout.is_empty() == ran.stdout.is_empty()
   })

@@ -80,7 +80,7 @@ test "a column that's read can't be given twice" {
   }
 }
 
-// Line breaks.
+// Rule 7. A line break never makes one row of several.
 
 // What's put around a cell to get a line break into it.
 table Damage  | before: Str | after: Str {
@@ -270,7 +270,7 @@ test "declared lines and reports that differ only in case are different" {
   expect read_reports("{header(:reports)}\na,ann,Acme,fees,5,\nA,Ann,ACME,Fees,5,").size == 2
 }
 
-// Blank rows.
+// Rule 7 again. Only blank rows are skipped.
 
 table Blank | cell: Str {
   empty     | ""

@@ -1,0 +1,2 @@
+report,reason
+B3,paid to a namesake

@@ -29,81 +29,72 @@
 12. An exclusion never changes the figures of another return.
 13. No report is excluded by a row that gives another amount or another return for it.
 
-## Other rules
-- The first problem in the input stops the whole run, and no findings are printed.
-- Columns may be in any order and case, and extra ones are ignored. One that's read may only appear
-  once. Ids, categories, lines, payments and documents must match exactly, apart from spaces around
-  them.
-- Two returns whose ids differ only in the case of the letters A to Z are refused, at the first row
-  with the second spelling. So are two such categories of the table, and two such lines of it.
-- A line break in any cell is refused, even at its ends, in a header or in an ignored column. The
-  refusal gives the line on which that row begins. For CR or LF, it suggests looking for a stray quote.
+## Other rules of the files
+- The first problem in the input stops the whole run.
+- Columns may be in any order and case. One that's read may only appear once. Spaces around a cell
+  are ignored.
+- A name that differs from an earlier one only in case, where README.md says that's refused, is
+  refused at the first row with the second spelling.
+- Rows end in LF or CR LF. A line break in any cell is refused, even at its ends, in a header or in
+  an ignored column. The refusal gives the line on which that row begins. For CR or LF, it suggests
+  looking for a stray quote.
 - U+000B, U+000C, U+001C to U+001E, U+0085, U+2028 and U+2029 are line breaks too, but don't end a
   row. The refusal names the first on that line, even if the row isn't valid CSV either.
-- A row below the header is skipped if its cells are all blank, however many it has, unless one holds
-  a line break. It still counts in the row numbers. A cell is blank if it has only white space, and a
-  row with anything in an ignored column isn't blank.
-- An amount with a sign, a separator, an exponent or a fraction of a cent is refused, and so is a
-  batch whose effective reports add up to more than 2^63 - 1 cents.
-- Lines are gross income, so a negative amount is refused, on a return as in any other file.
-- An amount with three digits after its dot is refused, since 12.000 may mean twelve thousand.
+- A row below the header is skipped if its cells are all blank, however many it has, unless one
+  holds a line break. It still counts in the row numbers. A cell is blank if it has only white
+  space, and a row with anything in an ignored column isn't blank.
+- An amount with a sign, a separator, an exponent or a fraction of a cent is refused, even on a
+  return, since lines are gross income. So is one with three digits after its dot, since 12.000 may
+  mean twelve thousand.
+- A batch whose effective reports add up to more than 2^63 - 1 cents is refused.
 - A report's id is unique in the whole batch, and a return has each line once.
-- A report whose category isn't in the table is refused. A declared line that isn't in the table
-  absorbs nothing, and is marked in the output but not refused. So a return that says "Business" for
-  "business" may be flagged.
-- A standing report with no return is refused. To audit a non-filer, give them a return with one
-  line of 0.
-- A correction may change the return or the payer. One that changes both is refused at its own row,
-  but two corrections in turn can do that.
+- A report that isn't replaced is refused if it has no return, or if its category isn't in the
+  table, even if it's excluded. To audit a non-filer, give them a return with one line of 0.
+- A declared line that isn't in the table absorbs nothing, and is marked in the findings but not
+  refused. So a return that says "Business" for "business" may be flagged.
+
+## Other rules of corrections
 - A correction may change the amount and the category, and one for 0 withdraws a report. A replaced
   report's return and category needn't exist.
+- A correction that changes both the return and the payer is refused at its own row, but two
+  corrections in turn can do that.
 - A correction may be corrected in its turn, and the order of rows doesn't matter. A missing
   original, two corrections of one report, and a circle of corrections are refused.
-- Double reporting is between two reports of one return, with a document that isn't blank. It can't
-  remove more than a report has.
-- Double reporting that names a replaced report is refused. The office restates it against the
-  correction, or removes it.
-- A payment that's reported under two categories gets the lines of the report that keeps it.
+
+## Other rules of double reporting
+- A row is between two reports of one return, with a document that isn't blank. It can't remove more
+  than a report has.
+- A row that names a replaced report is refused. The office restates it against the correction, or
+  removes it. One that names an excluded report is checked and shown like any other.
 - `also_in` has to be left with enough for all the payments that stay in it. A payment is as large
   as its largest row, and different payments add up.
-- If the duplicates file has a `payment` column:
+- If the file has a `payment` column:
   - It can't be blank. Rows of one return with the same `payment` are about one payment, and other
     rows aren't. The document decides nothing.
-  - All rows of one payment have the same `also_in`, and each has a different `report`. The first
-    row that breaks this is refused.
+  - The first row that gives a payment a second `also_in`, or the same `report` again, is refused.
   - Two reports may have several rows between them, in either direction, for different payments.
-- If it has no such column, each document is one payment, and a pair of reports has one row:
-  - For a payment in three reports, write two rows with the same `also_in` and the same document. If
-    it has two letters, name both in each row.
-  - A row is refused if an earlier one has the same `report` and document, whatever their amounts. So
-    is one whose two reports are already linked by earlier rows with its document, directly or
-    through others, whichever way they point. If it's about another payment, say which in its
-    document, as in "letter, invoice 17".
-- Returns are shown in the order of their file. Where several placements are equally good, the one
-  that's shown depends on the order of the rows, but the shortfalls don't.
-- A group has just the reports that some best placement leaves partly uncovered. Groups that have a
-  permitted line in common are shown as one.
+- If it has no such column:
+  - A pair of reports has one row.
+  - A row is refused if an earlier one has the same `report` and document, whatever their amounts.
+    So is one whose two reports are already linked by earlier rows with its document, directly or
+    through others, whichever way they point.
+  - If one payment has two letters, name both in each of its rows. If one letter covers two
+    payments, say which in each row's document, as in "letter, invoice 17".
 
 ## Other rules of exclusions
 - An exclusion is refused if its report or its reason is blank, if there's no such report, if the
   report has been replaced, or if an earlier row excludes it.
-- It's also refused if it has an `amount` that isn't what the payer filed, before any double reporting
-  is taken out, or a `return` that isn't the report's.
-- An excluded report's return and category have to exist, but its amount doesn't count toward the
-  largest total.
-- A return's exclusions are shown in the order of their file, each with the amount that was filed.
-- Excluding a correction doesn't bring back its original, which is still shown as replaced.
-- Double reporting that names an excluded report is checked and shown like any other. Its row is
-  also refused if `also_in` is excluded, `report` isn't, and the amount is above 0.
+- A return's exclusions are shown just before its table of reports. The original of an excluded
+  correction is still shown as replaced.
 
-## Other rules of the worklist
-- A return is rounded if every amount that it declares is whole, counting lines that aren't in the
-  table. Each line of the table then has one allowance of `--rounding`, even a line with no row, for
-  the reports that are permitted on it. Other returns have no allowance.
-- The minimum goes by the whole return, and not by each group.
-- Listed returns are shown largest unexplained amount first, with ties in the order of their file.
+## Other rules of the findings and the worklist
+- The findings have the returns in the order of their file. Where several placements are equally
+  good, the one that's shown depends on the order of the rows, but the shortfalls don't.
+- A group has just the reports that some best placement leaves partly uncovered. Groups that have a
+  permitted line in common are shown as one.
+- Cents on a line that isn't in the table also leave a return with no allowances. A line's one
+  allowance is shared by the reports that are permitted on it.
 - A listed return's groups are those that the findings would have if its allowances had been
   declared. Its reports and its lines that aren't in the table are in the order of their files.
-- `--rounding` and `--minimum` are read as an amount in a file is, so 0.490 is refused. Either is
-  refused without `--worklist`, even if it's 0, and so is a `--rounding` above 0.99. That's before
-  any file is read.
+- `--rounding` or `--minimum` is refused without `--worklist`, even if it's 0. Like an amount that
+  can't be read, or a `--rounding` above 0.99, that's refused before any file is read.

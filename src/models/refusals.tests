@@ -1,5 +1,5 @@
 // Edits a valid batch at random, and compares what's refused with a model that's written from
-// NOTES.md. The model reads the cells itself, and shares no code with the program.
+// README.md and NOTES.md. The model reads the cells itself, and shares no code with the program.
 import ../audit { audit }
 import ../refusal { InputFile }
 import ../samples { Files, full_header }

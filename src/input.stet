@@ -5,8 +5,10 @@ import ./sheet { Sheet, Spellings }
 
 pub fn read_table(text: Str) -> Table {
   var office = Table(), sheet = Sheet(:permitted, text)
-  [category, line] = sheet.columns(["category", "line"])
+  category = sheet.column("category")
+  line = sheet.column("line")
   var categories: Spellings = Map(), lines: Spellings = Map()
+
   while sheet.next() {
     sheet.check_spelling(category, edit categories)
     sheet.check_spelling(line, edit lines)
@@ -18,8 +20,11 @@ pub fn read_table(text: Str) -> Table {
 
 pub fn read_returns(text: Str) -> Returns {
   var returns: Returns = Map(), sheet = Sheet(:returns, text)
-  [return_id, line, amount] = sheet.columns(["return", "line", "amount"])
+  return_id = sheet.column("return")
+  line = sheet.column("line")
+  amount = sheet.column("amount")
   var ids: Spellings = Map()
+
   while sheet.next() {
     id = sheet.name(return_id)
     line_name = sheet.name(line)
@@ -40,8 +45,13 @@ pub fn read_reports(text: Str) -> Reports {
   claim if succeeds { is_keyed_by_id(result) }
 
   var reports: Reports = Map(), sheet = Sheet(:reports, text)
-  [report, return_id, payer, category, amount, corrects] =
-    sheet.columns(["report", "return", "payer", "category", "amount", "corrects"])
+  report = sheet.column("report")
+  return_id = sheet.column("return")
+  payer = sheet.column("payer")
+  category = sheet.column("category")
+  amount = sheet.column("amount")
+  corrects = sheet.column("corrects")
+
   while sheet.next() {
     id = sheet.name(report)
     if reports.has(id) { fail sheet.refusal("there's already a report {id}") }
@@ -61,9 +71,13 @@ pub fn read_reports(text: Str) -> Reports {
 
 pub fn read_duplicates(text: Str) -> Duplicates {
   var rows = List<Duplicate>(), sheet = Sheet(:duplicates, text)
-  [report, also_in, amount, document] = sheet.columns(["report", "also_in", "amount", "document"])
+  report = sheet.column("report")
+  also_in = sheet.column("also_in")
+  amount = sheet.column("amount")
+  document = sheet.column("document")
   named = sheet.optional_column("payment")
   payment = named else document
+
   while sheet.next() {
     rows.push(Duplicate {
       row: sheet.row(),
@@ -80,9 +94,11 @@ pub fn read_duplicates(text: Str) -> Duplicates {
 
 pub fn read_exclusions(text: Str) -> List<Exclusion> {
   var exclusions = List<Exclusion>(), sheet = Sheet(:excluded, text)
-  [report, reason] = sheet.columns(["report", "reason"])
+  report = sheet.column("report")
+  reason = sheet.column("reason")
   amount = sheet.optional_column("amount")
   return_id = sheet.optional_column("return")
+
   while sheet.next() {
     exclusions.push(Exclusion {
       row: sheet.row(),

@@ -1,5 +1,4 @@
 // One CSV file, read a row at a time. Columns are found by name, and others are ignored.
-import arrays
 import csv
 import unicode
 import ./money { Amount }
@@ -19,13 +18,10 @@ pub fn Sheet.new(file: InputFile, text: Str) -> Sheet {
   sheet
 }
 
-// Finds the columns that the file has to have.
-pub fn Sheet.columns<n>(self, names: [Str; n]) -> [Column; n] {
-  from names
+pub fn Sheet.column(self, name: Str) -> Column {
+  from name
 
-  arrays.map(names, name => {
-    @optional_column(name) else fail @refusal("the header has no column called {name}")
-  })
+  @optional_column(name) else fail @refusal("the header has no column called {name}")
 }
 
 // Refuses a column that's there twice, since either could be meant.

@@ -9,16 +9,17 @@
 3. Nobody is flagged for a shortfall that some permitted placement would remove, or for a cent more
    than the best placement leaves.
 4. A group that's shown as evidence really does exceed all the lines available to it by the amount
-   shown, and on the worklist that's after their allowances. It lists just those lines, and shares no
-   report or line with another group. A return's groups add up to what's uncovered, or on the
+   shown, and on the worklist that's after their allowances. It lists just those lines, and shares
+   no report or line with another group. A return's groups add up to what's uncovered, or on the
    worklist to what's unexplained.
 5. A corrected report completely replaces its original. No single correction replaces a report of
    both another return and another payer.
 6. Only documented double reporting is removed, and the payment still counts once. No payment is
-   taken out of one report twice, whether it's known by its name or by its document. A named payment
-   stays in exactly one report, which has room for it, and is taken out of each other report that its
-   rows name. A payment only stops counting if the report that keeps it and those that it's taken out
-   of are all excluded. README.md gives the limits of a file that names no payments.
+   taken out of one report twice, whether the file names its payments or goes by their documents. A
+   named payment stays in exactly one report, which has room for it, and is taken out of each other
+   report that its rows name. A payment only stops counting if the report that keeps it and those
+   that it's taken out of are all excluded. README.md gives the limits of a file that names no
+   payments.
 7. No row of a file is ever read as part of another row, and no row that says anything is skipped.
 8. Nobody is on the worklist for a cent that rounding and some permitted placement would explain.
    Nobody whose unexplained amount is above 0 and reaches the minimum is left off it.

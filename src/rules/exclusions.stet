@@ -79,11 +79,15 @@ pub proof fn other_returns_keep_their_figures(one: Batch, other: Batch, at: Size
   }
 
   spec id = one.returns.key_at(at)
-  prove if corrections.standing(one.reports) returns kept
+  if corrections.standing(one.reports) returns kept
       and effective_amounts(kept, one.duplicates) returns left
       and excluded_ids(one, kept) returns ids
       and excluded_ids(other, kept) returns other_ids {
-    counted_reports(kept.values(), left, ids, id)
+    prove every filed in kept.values() {
+      filed.return_id != id or ids.has(filed.id) == other_ids.has(filed.id)
+    }
+
+    prove counted_reports(kept.values(), left, ids, id)
       == counted_reports(kept.values(), left, other_ids, id)
   }
 }

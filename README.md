@@ -197,7 +197,7 @@ warning, and refused if the payments are named.
 - A file that isn't UTF-8 is refused with no row, so one Windows-1252 "é" can be hard to find.
 
 **Some tables are slow, for the findings as well as the worklist.** A million reports usually take 2
-to 10 seconds and about 1 GB of memory.
+to 12 seconds and about 1 GB of memory.
 - With a category that's permitted on 50 lines, they take up to 20 seconds and 4.5 GB, and on 200
   lines they take 20 to 40 seconds.
 - If one return's shortfall can be passed along a chain of lines, a million reports on 100 lines
